@@ -1,0 +1,16 @@
+# Notes
+
+## Open questions
+SPEC.md is a brief, so every number in the game is ours. These readings of it could have gone another way.
+- **May stored food pay for regrowth?** Yes. It was eaten, and the arms are the pantry. The starfish arrives having eaten one meal, which is counted like any other.
+- **What is the lasting price of shedding?** A scar. Each time an arm is shed, the most that it can regrow to falls by one, for good.
+- **Does a life end?** It lasts one year of 36 tides at most, in one sitting. Nothing is saved, and the diary is printed.
+
+## Rules that must always hold
+1. A shed arm takes exactly its own reserves with it. My other arms keep all that they had, and the shed one never grows as long again.
+2. Regrowth is gradual and paid for. An arm gains at most one length a tide, and each length costs food that I ate.
+3. Food never comes from nowhere, and is never spent twice. What goes to regrowth can't also go to spawning.
+4. An arm that pries doesn't grip. A wave tears me off only if it's stronger than the arms that are left on the rock.
+5. Mussels spread wherever I stop hunting, and never where I've just hunted.
+6. I know only what my arms can sense. A side whose arm has no eye is hidden from me.
+7. A line that the game refuses costs me nothing.
