@@ -4,6 +4,7 @@ import ./side { Side, side_count }
 pub const full_length = 5
 pub const eye_length = 3  // An arm has an eye at its tip once it's this long.
 pub const food_per_length = 2
+pub const regrowth_cost = 3  // The food that one length of new arm takes.
 
 pub type Length = Int where 0 <= it <= full_length
 pub type Store = Int where 0 <= it <= full_length * food_per_length
@@ -17,13 +18,45 @@ pub type Arm {
 
 pub fn Arm.capacity(self) -> Store { @length * food_per_length }
 pub fn Arm.has_eye(self) -> Bool { @length >= eye_length }
+pub fn Arm.can_grow(self) -> Bool { @length < @limit }
 pub fn Arm.scars(self) -> Length { full_length - @limit }
 
-pub type Body { pub readonly arms: [Arm; side_count] }
+type Arms = [Arm; side_count]
+
+// Where all the food of a life has gone.
+pub data Ledger {
+  eaten: Int,
+  lived: Int = 0,
+  regrown: Int = 0,
+  spawned: Int = 0,
+  shed: Int = 0,
+  wasted: Int = 0,
+}
+
+pub type Body {
+  pub readonly arms: Arms,
+  pub readonly ledger: Ledger,
+  pub readonly length_lost: Int = 0,
+}
+  // All that was eaten is either still in an arm, or went to exactly one use.
+  claim @ledger.eaten
+    == @arms.sum(arm => arm.food)
+      + @ledger.lived
+      + @ledger.regrown
+      + @ledger.spawned
+      + @ledger.shed
+      + @ledger.wasted
+
+  // Every length that has come back was paid for.
+  claim @ledger.regrown
+    == regrowth_cost * (@arms.sum(arm => arm.length) + @length_lost - side_count * full_length)
 
 // Makes a whole body that has just eaten this much for each arm.
 pub fn Body.new(share: Store) -> Body {
-  Body { arms: [Arm { length: full_length, limit: full_length, food: share }; side_count] }
+  Body {
+    arms: [Arm { length: full_length, limit: full_length, food: share }; side_count],
+    ledger: Ledger { eaten: share * side_count },
+  }
 }
 
 pub fn Body.arm(self, side: Side) -> Arm { @arms[Int(side)] }
@@ -54,5 +87,127 @@ pub fn Body.shed(edit self, side: Side) -> Store {
 
   arm = @arm(side)
   @arms[Int(side)] = Arm { length: 0, limit: arm.limit - 1, food: 0 }
+  @ledger.shed += arm.food
+  @length_lost += arm.length
   arm.food
+}
+
+// What's asked of the food in one tide, in the order that it's paid.
+pub data Budget { living: Size, regrow: List<Side> = [], spawn: Size = 0 }
+
+// What became of the food in one tide.
+pub data Digestion { lived: Int, went_hungry: Bool, grown: List<Side>, spawned: Int, wasted: Int }
+
+// Divides a meal and the stored food between living, regrowth and spawning, as far as they go. The
+// rest is stored, first in the arms that pried the meal open. Going hungry withers the longest arm.
+pub fn Body.digest(edit self, meal: Size, prying: [Side], budget: Budget) -> Digestion {
+  claim @ledger.eaten == old @ledger.eaten + meal
+  claim (old self).stored() + meal
+    == @stored() + result.lived + regrowth_cost * result.grown.size + result.spawned + result.wasted
+
+  claim 0 <= result.lived <= budget.living and 0 <= result.spawned <= budget.spawn
+  claim result.wasted == 0 or (result.wasted > 0 and @stored() == @capacity())
+  claim result.went_hungry == ((old self).stored() + meal < budget.living)
+  claim result.went_hungry or @size() == (old self).size() + result.grown.size
+  claim every side: Side {
+    @arm(side).limit == (old self).arm(side).limit
+      and @arm(side).length
+        <= (old self).arm(side).length + if budget.regrow.has(side) { 1 } else { 0 }
+  }
+
+  stored = @stored()
+  lived = min(budget.living, stored + meal)
+  grown = regrow(edit @arms, budget.regrow, stored + meal - lived)
+  spare = stored + meal - lived - regrowth_cost * grown.size
+  spawned = min(budget.spawn, spare)
+  kept = spare - spawned
+
+  var wasted = 0
+  if kept < stored {
+    draw(edit @arms, stored - kept)
+  } else {
+    wasted = fill(edit @arms, Side.all, fill(edit @arms, prying, kept - stored))
+  }
+
+  went_hungry = lived < budget.living
+  if went_hungry { @length_lost += wither(edit @arms) }
+  @ledger.eaten += meal
+  @ledger.lived += lived
+  @ledger.regrown += regrowth_cost * grown.size
+  @ledger.spawned += spawned
+  @ledger.wasted += wasted
+  Digestion { lived, went_hungry, grown, spawned, wasted }
+}
+
+// Adds one length to each chosen arm that the food can pay for, and returns those arms.
+fn regrow(edit arms: Arms, chosen: [Side], food: Size) -> List<Side> {
+  claim regrowth_cost * result.size <= food
+  claim total_length(arms) == total_length(old arms) + result.size
+  claim every i in 0..side_count {
+    arms[i].food == (old arms)[i].food
+      and arms[i].limit == (old arms)[i].limit
+      and arms[i].length <= (old arms)[i].length + if chosen.has(Side.all[i]) { 1 } else { 0 }
+  }
+
+  var grown = List<Side>()
+  for side in Side.all {
+    arm = arms[Int(side)]
+    if chosen.has(side) and arm.can_grow() and regrowth_cost * (grown.size + 1) <= food {
+      arms[Int(side)] = Arm { ..arm, length: arm.length + 1 }
+      grown.push(side)
+    }
+  }
+
+  grown
+}
+
+// Fills these arms in turn, and returns the food that didn't fit.
+fn fill(edit arms: Arms, chosen: [Side], food: Size) -> Size {
+  claim is_same_shape(arms, old arms) and total_food(arms) + result == total_food(old arms) + food
+  claim result == 0 or every i in 0..side_count {
+    not chosen.has(Side.all[i]) or arms[i].food == arms[i].capacity()
+  }
+
+  var left = food
+  for side in Side.all {
+    if not chosen.has(side) { continue }
+    arm = arms[Int(side)]
+    added = min(left, arm.capacity() - arm.food)
+    arms[Int(side)] = Arm { ..arm, food: arm.food + added }
+    left -= added
+  }
+
+  left
+}
+
+// Takes food a little at a time from whichever arm is fullest.
+fn draw(edit arms: Arms, food: Size) {
+  proved require food <= total_food(arms)
+  claim is_same_shape(arms, old arms) and total_food(arms) == total_food(old arms) - food
+
+  for drawn in 0..food {
+    invariant is_same_shape(arms, old arms) and total_food(arms) == total_food(old arms) - drawn
+
+    fullest = arms.find_max_by(arm => arm.food) else panic("a body has five arms")
+    arms[fullest] = Arm { ..arms[fullest], food: arms[fullest].food - 1 }
+  }
+}
+
+// Shortens the longest arm of an empty body, if it has any arms left, and returns the length lost.
+fn wither(edit arms: Arms) -> Int {
+  proved require every arm in arms { arm.food == 0 }
+
+  longest = arms.find_max_by(arm => arm.length) else panic("a body has five arms")
+  if arms[longest].length == 0 { return 0 }
+  arms[longest] = Arm { ..arms[longest], length: arms[longest].length - 1 }
+  1
+}
+
+spec fn total_food(arms: Arms) -> Int { arms.sum(arm => arm.food) }
+spec fn total_length(arms: Arms) -> Int { arms.sum(arm => arm.length) }
+
+spec fn is_same_shape(arms: Arms, others: Arms) -> Bool {
+  every i in 0..side_count {
+    arms[i].length == others[i].length and arms[i].limit == others[i].limit
+  }
 }
