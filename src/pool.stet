@@ -1,0 +1,117 @@
+// What lives in the pool, and how it changes when it's hunted or left alone.
+import random { Rng }
+import ./place { Height, Place, Prey, place_count, places }
+
+pub const max_bed = 8
+pub const choking_bed = 6  // This many mussels leave no room for anything else.
+
+pub type Bed = Int where 0 <= it <= max_bed
+
+// A bed gains a mussel after `spread_tides` without hunting, and a resident comes back every
+// `return_tides`, up to `room`.
+data Habitat { first_bed: Bed, spread_tides: Int, room: Size, return_tides: Int }
+
+table habitat(height: Height) -> Habitat {
+  :rim   => Habitat { first_bed: 3, spread_tides: 4, room: 4, return_tides: 2 }
+  :shelf => Habitat { first_bed: 1, spread_tides: 5, room: 3, return_tides: 4 }
+  :floor => Habitat { first_bed: 0, spread_tides: 7, room: 1, return_tides: 12 }
+}
+
+// The life in one place. `spat` counts toward the bed's next mussel.
+pub data Patch { mussels: Bed, residents: Size, spat: Size = 0 }
+
+pub fn Patch.is_choked(self) -> Bool { @mussels >= choking_bed }
+
+// Returns how many of this prey there are, if the patch is at a height where it lives.
+pub fn Patch.count(self, prey: Prey) -> Size {
+  if prey == :mussel { @mussels } else { @residents }
+}
+
+// Returns how many of them this pull would open.
+pub fn Patch.opened_by(self, prey: Prey, pull: Size) -> Size { min(@count(prey), pull / prey.pull) }
+
+pub data Pool { patches: [Patch; place_count] }
+
+pub fn Pool.new(edit rng: Rng) -> Pool {
+  var patches = [Patch { mussels: 0, residents: 0 }; place_count]
+  for place in places {
+    home = habitat(place.height)
+    patches[place.index()] = Patch {
+      mussels: home.first_bed + rng.below(3),
+      residents: home.room,
+      spat: rng.below(home.spread_tides),
+    }
+  }
+
+  Pool { patches }
+}
+
+pub fn Pool.at(self, place: Place) -> Patch { @patches[place.index()] }
+pub fn Pool.mussels(self) -> Int { @patches.sum(patch => patch.mussels) }
+pub fn Pool.open_places(self) -> Size { @patches.count(patch => not patch.is_choked()) }
+
+// Removes as many of the prey as this pull can open, and returns how many that was.
+pub fn Pool.hunt(edit self, place: Place, prey: Prey, pull: Size) -> Size {
+  require place.height.is_home_to(prey)
+
+  claim result * prey.pull <= pull
+  claim @at(place).count(prey) == (old self).at(place).count(prey) - result
+  claim every other: Place { other == place or @at(other) == (old self).at(other) }
+
+  edit patch = @patches[place.index()]
+  opened = patch.opened_by(prey, pull)
+  if prey == :mussel { patch.mussels -= opened } else { patch.residents -= opened }
+  opened
+}
+
+// Lets the pool grow for one tide.
+pub fn Pool.grow(edit self, tide: Size, hunted: Place?) {
+  claim every place: Place {
+    if hunted == place {
+      @at(place).mussels == (old self).at(place).mussels
+    } else {
+      has_spread((old self).at(place), @at(place), place.height)
+    }
+  }
+
+  before = copy self
+  for place in places {
+    edit patch = @patches[place.index()]
+    if hunted == place {
+      patch.spat = 0
+    } else {
+      patch.spread(place.height, before.is_beside_choked_bed(place))
+    }
+
+    patch.settle_residents(place.height, tide)
+  }
+}
+
+// The bed has gained a mussel, is a tide nearer to gaining one, or can get no thicker.
+spec fn has_spread(before: Patch, after: Patch, height: Height) -> Bool {
+  after.mussels == before.mussels + 1
+    or (after.mussels == before.mussels
+      and (after.mussels == max_bed or before.spat < after.spat < habitat(height).spread_tides))
+}
+
+fn Pool.is_beside_choked_bed(self, place: Place) -> Bool {
+  places.any(other => other.steps_to(place) == 1 and @at(other).is_choked())
+}
+
+fn Patch.spread(edit self, height: Height, is_beside_choked_bed: Bool) {
+  if @mussels == max_bed { return }
+  @spat += if is_beside_choked_bed { 2 } else { 1 }
+  if @spat >= habitat(height).spread_tides {
+    @mussels += 1
+    @spat = 0
+  }
+}
+
+fn Patch.settle_residents(edit self, height: Height, tide: Size) {
+  home = habitat(height)
+  if @is_choked() {
+    if @residents > 0 { @residents -= 1 }
+  } else if @residents < home.room and tide % home.return_tides == 0 {
+    @residents += 1
+  }
+}
