@@ -1,0 +1,27 @@
+test "the year has four seasons, and ends on its sixth moon" {
+  expect season_of(1) == :summer and season_of(9) == :summer and season_of(10) == :autumn
+  expect season_of(27) == :winter and season_of(36) == :spring
+  expect tides_to_moon(1) == 5 and tides_to_moon(6) == 0 and tides_to_moon(36) == 0
+}
+
+test "a wave is weaker lower down, and further round the pool" {
+  weather = Weather { swell: Swell { from: :b, force: 11 }, surge: 2 }
+  expect weather.wave_at(Place { side: :b, height: :rim }) == 13
+  expect weather.wave_at(Place { side: :a, height: :shelf }) == 7
+  expect weather.wave_at(Place { side: :e, height: :floor }) == 2
+}
+
+test "a gull strikes as often as its odds say" (gull: Side, place: Place) {
+  var strikes = 0
+  for strike_roll in 0..100 {
+    weather = Weather { swell: Swell { from: :a, force: 0 }, gull, strike_roll }
+    if weather.strike_at(place) == gull { strikes += 1 }
+  }
+
+  expect strikes == strike_odds(gull, place)
+}
+
+test "a swell stays within its season's range" (seed: u32, season: Season) {
+  var rng = random.new(seed)
+  expect season.least_swell <= Weather.draw(edit rng, season).swell.force <= season.most_swell
+}
