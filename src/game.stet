@@ -1,0 +1,135 @@
+// One starfish's life, a tide at a time.
+import random { Rng }
+import ./body { Body, Budget, Digestion }
+import ./place { Place, Prey, food_in }
+import ./plan { Plan }
+import ./pool { Pool }
+import ./side { Side }
+import ./weather { Tide, Weather, last_tide, season_of, tides_to_moon }
+
+const first_meal_per_arm = 3
+pub const bruising_cost = 3  // The extra food that it takes to recover from being torn off.
+pub const moon_bonus = 3
+pub const fatal_hunger = 3  // Going hungry for this many tides in a row ends a life.
+
+pub type Ending = survived | starved | armless
+pub type Phase = planning | over(Ending)
+
+pub type Game {
+  pub readonly phase: Phase = :planning,
+  pub readonly tide: Tide = 1,
+  pub readonly body: Body,
+  pub readonly place: Place,
+  pub readonly pool: Pool,
+  pub readonly weather: Weather,
+  pub readonly young: Int = 0,
+  pub readonly hungry_tides: Int = 0,
+  rng: Rng,
+}
+
+pub fn Game.new(seed: Int) -> Game {
+  var rng = random.new(seed)
+  pool = Pool.new(edit rng)
+  weather = Weather.draw(edit rng, season_of(1))
+  Game {
+    body: Body.new(first_meal_per_arm),
+    place: Place { side: :c, height: :shelf },
+    pool,
+    weather,
+    rng,
+  }
+}
+
+pub data Catch { prey: Prey, count: Size, food: Size }
+
+// What happened in one tide. `place` is where the starfish met the wave.
+pub data Report {
+  place: Place,
+  wave: Int,
+  grip: Int,
+  washed_to: Place?,
+  caught: Catch?,
+  digestion: Digestion,
+  young: Int,
+}
+
+pub fn Report.meal(self) -> Int { @caught?.food else 0 }
+
+// Carries out a plan: the starfish crawls, pries, meets the wave and divides its food.
+pub fn Game.live(edit self, plan: Plan) -> Report {
+  require @phase is :planning and plan.flaw(@body, @place) is none
+
+  // The wave is tested against just the arms that aren't prying.
+  claim result.wave == old @weather.wave_at(plan.place_from(@place))
+  claim result.grip == length_left_on_rock(old @body, plan)
+  claim (result.washed_to is not none) == (result.wave > result.grip)
+  claim @place == (result.washed_to else plan.place_from(old @place))
+
+  // The body gets only what was caught, and nothing is caught by a starfish that's torn off.
+  claim @body.ledger.eaten == old @body.ledger.eaten + result.meal()
+  claim result.washed_to is none or result.caught is none
+  claim every side: Side {
+    @body.arm(side).length <= (old @body).arm(side).length + 1
+      and @body.arm(side).limit == (old @body).arm(side).limit
+  }
+
+  place = plan.place_from(@place)
+  prying = plan.prying()
+  wave = @weather.wave_at(place)
+  grip = @body.grip(prying)
+  holds = wave <= grip
+  caught = if holds and plan.hunt is some(hunt) {
+    hunt_at(edit @pool, place, hunt.prey, @body.pull(prying))
+  } else {
+    none
+  }
+
+  meal = caught?.food else 0
+  digestion = @body.digest(meal, prying, Budget {
+    living: plan.living_cost(@place) + if holds { 0 } else { bruising_cost },
+    regrow: plan.regrow,
+    spawn: plan.spawn.limit(@body.stored() + meal),
+  })
+
+  young = young_from(digestion.spawned, @pool.open_places(), @tide)
+  washed_to: Place? = if holds { none } else { Place { side: place.side, height: :floor } }
+  @young += young
+  @hungry_tides = if digestion.went_hungry { @hungry_tides + 1 } else { 0 }
+  @place = washed_to else place
+  @pool.grow(@tide, if caught is none { none } else { place })
+  @end_tide()
+  Report { place, wave, grip, washed_to, caught, digestion, young }
+}
+
+spec fn length_left_on_rock(body: Body, plan: Plan) -> Int {
+  Side.all.sum(side => {
+    if plan.hunt is some(hunt) and hunt.arms.has(side) { 0 } else { body.arm(side).length }
+  })
+}
+
+fn hunt_at(edit pool: Pool, place: Place, prey: Prey, pull: Size) -> Catch {
+  count = pool.hunt(place, prey, pull)
+  Catch { prey, count, food: count * food_in(prey, place.height) }
+}
+
+// Larvae can settle only where mussels have left them room.
+fn young_from(spawned: Int, open_places: Int, tide: Tide) -> Int {
+  spawned * open_places * if tides_to_moon(tide) == 0 { moon_bonus } else { 1 }
+}
+
+fn Game.ending(self) -> Ending? {
+  if @body.size() == 0 { return :armless }
+  if @hungry_tides >= fatal_hunger { return :starved }
+  if @tide == last_tide { :survived } else { none }
+}
+
+fn Game.end_tide(edit self) {
+  if @ending() is some(ending) {
+    @phase = :over(ending)
+    return
+  }
+
+  @phase = :planning
+  @tide += 1
+  @weather = Weather.draw(edit @rng, season_of(@tide))
+}

@@ -1,0 +1,67 @@
+// What the player means to do in one tide, and the reasons that a plan can't be carried out.
+import ./body { Body }
+import ./place { Place, Prey }
+import ./side { Side }
+
+pub const resting_cost = 2    // The food that a tide takes, before any crawling.
+pub const striding_size = 22  // A body whose arms add up to this much can crawl two steps.
+
+pub data Hunt { prey: Prey, arms: List<Side> }
+pub type Spawning = up_to(Size) | all
+
+pub data Plan {
+  destination: Place? = none,
+  hunt: Hunt? = none,
+  regrow: List<Side> = [],
+  spawn: Spawning = :up_to(0),
+}
+
+pub fn Plan.prying(self) -> List<Side> {
+  if @hunt is some(hunt) { hunt.arms } else { [] }
+}
+
+pub fn Plan.place_from(self, start: Place) -> Place { @destination else start }
+
+pub fn Plan.living_cost(self, start: Place) -> Size {
+  resting_cost + start.steps_to(@place_from(start))
+}
+
+// Returns the most that may go to spawning, out of this much food.
+pub fn Spawning.limit(self, food: Size) -> Size {
+  match self {
+    :up_to(amount) => amount
+    :all => food
+  }
+}
+
+pub fn crawling_range(body: Body) -> Int {
+  if body.size() >= striding_size { 2 } else { 1 }
+}
+
+pub type Flaw =
+  | too_far(place: Place, range: Int)
+  | missing_arm(Side)
+  | wrong_height(prey: Prey, place: Place)
+  | too_weak(prey: Prey, pull: Int)
+  | fully_grown(Side)
+
+// Finds what's wrong with a plan. It isn't given the pool or the weather, so that a refusal can't
+// give away what the starfish doesn't sense.
+pub fn Plan.flaw(self, body: Body, start: Place) -> Flaw? {
+  place = @place_from(start)
+  range = crawling_range(body)
+  if start.steps_to(place) > range { return :too_far(place, range) }
+
+  if @hunt is some(hunt) {
+    if hunt.arms.first_where(side => body.arm(side).length == 0) is some(side) {
+      return :missing_arm(side)
+    }
+
+    if not place.height.is_home_to(hunt.prey) { return :wrong_height(hunt.prey, place) }
+    pull = body.pull(hunt.arms)
+    if pull < hunt.prey.pull { return :too_weak(hunt.prey, pull) }
+  }
+
+  side = try @regrow.first_where(side => not body.arm(side).can_grow())
+  :fully_grown(side)
+}
