@@ -12,8 +12,11 @@ pub const bruising_cost = 3  // The extra food that it takes to recover from bei
 pub const moon_bonus = 3
 pub const fatal_hunger = 3  // Going hungry for this many tides in a row ends a life.
 
-pub type Ending = survived | starved | armless
-pub type Phase = planning | over(Ending)
+pub type Ending = survived | starved | armless | eaten
+pub type Phase = planning | seized(Seizure) | over(Ending)
+
+// A gull has hold of the starfish, and will let go for any one of these arms.
+pub data Seizure { arms: List<Side>, cling_odds: Int }
 
 pub type Game {
   pub readonly phase: Phase = :planning,
@@ -55,7 +58,8 @@ pub data Report {
 
 pub fn Report.meal(self) -> Int { @caught?.food else 0 }
 
-// Carries out a plan: the starfish crawls, pries, meets the wave and divides its food.
+// Carries out a plan: the starfish crawls, pries, meets the wave and divides its food. Then
+// the water drops, and a gull may seize it, in which case the tide ends with `shed` or `cling`.
 pub fn Game.live(edit self, plan: Plan) -> Report {
   require @phase is :planning and plan.flaw(@body, @place) is none
 
@@ -97,7 +101,12 @@ pub fn Game.live(edit self, plan: Plan) -> Report {
   @hungry_tides = if digestion.went_hungry { @hungry_tides + 1 } else { 0 }
   @place = washed_to else place
   @pool.grow(@tide, if caught is none { none } else { place })
-  @end_tide()
+  if @death() is none and @weather.strike_at(@place) is some(gull) {
+    @phase = :seized(seize(@body, gull, prying))
+  } else {
+    @end_tide()
+  }
+
   Report { place, wave, grip, washed_to, caught, digestion, young }
 }
 
@@ -117,10 +126,45 @@ fn young_from(spawned: Int, open_places: Int, tide: Tide) -> Int {
   spawned * open_places * if tides_to_moon(tide) == 0 { moon_bonus } else { 1 }
 }
 
+// A gull goes for the two arms nearest to where it landed.
+fn seize(body: Body, gull: Side, prying: [Side]) -> Seizure {
+  var arms = Side.all.filter(side => body.arm(side).length > 0)
+  arms.sort_by(side => side.distance(gull))
+  arms.truncate(2)
+  Seizure { arms, cling_odds: 30 + 2 * body.grip(prying) }
+}
+
+// Surrenders an arm to the gull, and returns the food that went with it.
+pub fn Game.shed(edit self, side: Side) -> Int {
+  require @phase is :seized(seizure) and seizure.arms.has(side)
+
+  claim result == (old @body).arm(side).food
+  claim @body.stored() == (old @body).stored() - result
+  claim @body.arm(side).length == 0 and @body.arm(side).limit == (old @body).arm(side).limit - 1
+  claim every other: Side { other == side or @body.arm(other) == (old @body).arm(other) }
+
+  // Shedding always gets the starfish away from the gull.
+  claim @phase is not :seized(_) and @phase != :over(:eaten)
+
+  food = @body.shed(side)
+  @end_tide()
+  food
+}
+
+// Stakes the whole animal on its grip, and returns whether the gull gave up.
+pub fn Game.cling(edit self) -> Bool {
+  :seized(seizure) = @phase else panic("only a seized starfish clings")
+  escapes = @weather.cling_roll < seizure.cling_odds
+  if escapes { @end_tide() } else { @phase = :over(:eaten) }
+  escapes
+}
+
+fn Game.death(self) -> Ending? {
+  if @body.size() == 0 { :armless } else if @hungry_tides >= fatal_hunger { :starved } else { none }
+}
+
 fn Game.ending(self) -> Ending? {
-  if @body.size() == 0 { return :armless }
-  if @hungry_tides >= fatal_hunger { return :starved }
-  if @tide == last_tide { :survived } else { none }
+  @death() else if @tide == last_tide { :survived } else { none }
 }
 
 fn Game.end_tide(edit self) {

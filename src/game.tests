@@ -64,3 +64,39 @@ test "a life ends with its last tide" {
   _ = game.live(Plan {})
   expect game.phase == :over(:survived) and game.tide == 36
 }
+
+// Returns a game in which a gull from side b has just caught the starfish prying with three arms.
+fn seized_game(cling_roll: Int) -> Game {
+  var game = before_wave(0)
+  game.weather = Weather { ..game.weather, gull: :b, cling_roll }
+  _ = game.live(pry_on_rim)
+  game
+}
+
+test "a gull seizes the nearest arms, and the tide waits for an answer" {
+  game = seized_game(0)
+  expect game.phase == :seized(Seizure { arms: [:b, :a], cling_odds: 50 }) and game.tide == 1
+}
+
+test "shedding escapes, at the price of the arm and its food" {
+  var game = seized_game(99)
+  expect game.body.stored() == 30
+  expect game.shed(:a) == 10
+  expect game.body.stored() == 20 and game.phase is :planning and game.tide == 2
+}
+
+test "clinging keeps everything or loses everything" {
+  var lucky = seized_game(49), unlucky = seized_game(50)
+  expect lucky.cling() and lucky.body.size() == 25 and lucky.tide == 2
+  expect not unlucky.cling() and unlucky.phase == :over(:eaten)
+}
+
+test "a gull passes over missing arms, and shedding the last one ends a life" {
+  var game = before_wave(0)
+  for side in Side.all[..4] { _ = game.body.shed(side) }
+  game.weather.gull = :c
+  _ = game.live(Plan {})
+  expect game.phase == :seized(Seizure { arms: [:e], cling_odds: 40 })
+  _ = game.shed(:e)
+  expect game.phase == :over(:armless)
+}
