@@ -1,0 +1,105 @@
+// Reads one line of the player's.
+import ./place { Place, Prey, places }
+import ./plan { Hunt, Plan, Spawning }
+import ./side { Side }
+
+pub type Order = crawl(Place) | pry(Hunt) | regrow(List<Side>) | spawn(Spawning) | clear
+
+pub type Command =
+  | plan(orders: List<Order>, then_go: Bool)
+  | shed(Side)
+  | cling
+  | look
+  | diary
+  | help
+  | quit
+
+pub table Mistake | message: Str {
+  unknown         | "That isn't a command. Type help for the list."
+  crawl           | "Crawl to a place from a1 to e3, as in: crawl b2"
+  pry             | "Pry mussels, barnacles, limpets or clams with some arms, as in: pry mussels a b"
+  regrow          | "Name the arms to regrow, as in: regrow c"
+  spawn           | "Say how much food to spend, as in: spawn 10, or: spawn all"
+  shed            | "Name one arm to shed, as in: shed c"
+  early_go        | "Put go at the end of the line."
+}
+
+pub fn parse(line: Str) -> Command {
+  lower = line.lower_ascii()
+  parts = lower.split(',').map(part => part.words().list()).filter(words => not words.is_empty())
+  if parts is [words] and parse_alone(words) is some(command) { return command }
+
+  var orders = List<Order>(), then_go = false
+  for words in parts {
+    if then_go { fail Mistake.early_go }
+    if words is ["go" | "g"] { then_go = true } else { orders.push(parse_order(words)) }
+  }
+
+  :plan(orders, then_go)
+}
+
+// Reads the commands that need a line to themselves.
+fn parse_alone(words: [Str]) -> Command? {
+  match words {
+    ["shed", ..] => {
+      some([side]) = parse_arms(words[1..]) else fail Mistake.shed
+      :shed(side)
+    }
+    ["cling"] => :cling
+    ["look" | "l"] => :look
+    ["diary" | "d"] => :diary
+    ["help" | "h" | "?"] => :help
+    ["quit"] => :quit
+    else => none
+  }
+}
+
+fn parse_order(words: [Str]) -> Order {
+  match words {
+    ["crawl" | "c", ..] => :crawl(parse_place(words[1..]) else fail Mistake.crawl)
+    ["pry" | "p", ..] => :pry(parse_hunt(words[1..]) else fail Mistake.pry)
+    ["regrow" | "r", ..] => :regrow(parse_arms(words[1..]) else fail Mistake.regrow)
+    ["spawn" | "s", ..] => :spawn(parse_spawning(words[1..]) else fail Mistake.spawn)
+    ["clear"] => :clear
+    else => fail Mistake.unknown
+  }
+}
+
+fn parse_place(words: [Str]) -> Place? {
+  [name] = words else return none
+  places.first_where(place => place.name() == name)
+}
+
+// The start of a prey's name is enough, since no two begin with the same letter.
+fn parse_hunt(words: [Str]) -> Hunt? {
+  name = try words.first()
+  prey = try Prey.all.first_where(prey => prey.plural.starts_with(name))
+  Hunt { prey, arms: try parse_arms(words[1..]) }
+}
+
+// Reads one or more arms, with or without spaces between them.
+fn parse_arms(words: [Str]) -> List<Side>? {
+  var arms = List<Side>()
+  for letter in words.join("").chars { arms.push_unique(try Side.from_name("{letter}")) }
+  if arms.is_empty() { none } else { arms }
+}
+
+fn parse_spawning(words: [Str]) -> Spawning? {
+  [amount] = words else return none
+  if amount == "all" { :all } else { :up_to(try Size.of(try amount.to_int())) }
+}
+
+// Returns the plan with each order in place of the last one of its kind.
+pub fn revise(take plan: Plan, orders: [Order]) -> Plan {
+  for order in orders {
+    match order {
+      :crawl(place) => plan.destination = place
+      :pry(hunt) => plan.hunt = hunt
+      :regrow(arms) => plan.regrow = arms
+      :spawn(spawning) => plan.spawn = spawning
+      :clear => plan = Plan {}
+    }
+  }
+
+  plan
+}

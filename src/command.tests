@@ -1,0 +1,38 @@
+const b2 = Place { side: :b, height: :shelf }
+
+test "a line holds several orders, in full or for short" {
+  expected = Command.plan(
+    [:crawl(b2), :pry(Hunt { prey: :mussel, arms: [:a, :e] }), :regrow([:c]), :spawn(:up_to(7))],
+    true,
+  )
+
+  expect parse("crawl b2, pry mussels a e, regrow c, spawn 7, go") == expected
+  expect parse("  C B2,p m aea ,r c,s 7,,g") == expected
+}
+
+test "the other commands stand alone" {
+  expect parse("shed c") == :shed(:c) and parse("cling") == :cling and parse("?") == :help
+  expect parse("") == :plan([], false)
+  expect parse("look, go") fails :unknown
+}
+
+test "each mistake has its own message" {
+  expect parse("dance") fails :unknown
+  expect parse(each("crawl", "crawl f1", "crawl a4", "crawl a1 a2")) fails :crawl
+  expect parse(each("pry", "pry mussels", "pry gulls a", "pry mussels af", "pry a b")) fails :pry
+  expect parse(each("regrow", "regrow é")) fails :regrow
+  expect parse(each("spawn", "spawn -1", "spawn 99999999999999999999")) fails :spawn
+  expect parse(each("shed", "shed a b")) fails :shed
+  expect parse("go, crawl b2") fails :early_go
+}
+
+test "a later order replaces an earlier one, and clear drops them all" {
+  expect revise(Plan { destination: b2 }, [:spawn(:all), :spawn(:up_to(1))])
+    == Plan { destination: b2, spawn: :up_to(1) }
+
+  expect revise(Plan { destination: b2 }, [:clear, :regrow([:a])]) == Plan { regrow: [:a] }
+}
+
+test "any line is read or refused, with no panic" (line: Text) {
+  _ = parse(line) catch _ {}
+}
