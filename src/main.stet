@@ -1,5 +1,5 @@
-import ./body { Body }
+import ./game { Game }
+import ./screen
+import ./senses { sense }
 
-fn main() {
-  Console.print("A starfish with a grip of {Body.new(4).grip([])}.")
-}
+fn main() { Console.print(screen.tide_screen(sense(Game.new(1)))) }

@@ -1,0 +1,37 @@
+import ./game { Game }
+import ./senses { sense }
+import ./weather { Swell }
+
+// Returns a view in which arm d is gone, and nothing can be sensed of the weather.
+fn half_blind_view() -> View {
+  var view = View { ..sense(Game.new(1)), tide: 24, hungry_tides: 1, swell: none, gull: none }
+  _ = view.body.shed(:d)
+  for height in Height.all { view.patches[Place { side: :d, height }.index()] = none }
+  view
+}
+
+test "the map shows each place's prey and dangers" {
+  view = View { ..sense(Game.new(1)), swell: Swell { from: :a, force: 12 }, gull: :c }
+  expect map(view).lines() == [
+    "               a            b            c            d            e",
+    "1 rim          mmmmm...     mmmm....     mmmmm...     mmm.....     mmmmm...",
+    "  barnacles    ^^^^         ^^^^         ^^^^         ^^^^         ^^^^",
+    "  wave, gull   12-15 20%    10-13 45%    8-11 70%     8-11 45%     10-13 20%",
+    "2 shelf        mmm.....     mmm.....    [mm......]    m.......     m.......",
+    "  limpets      nnn          nnn          nnn          nnn          nnn",
+    "  wave, gull   8-11 5%      6-9 20%      4-7 40%      4-7 20%      6-9 5%",
+    "3 floor        m.......     m.......     m.......     m.......     mm......",
+    "  clams        O            O            O            O            O",
+    "  wave, gull   4-7          2-5          0-3 10%      0-3          2-5",
+  ]
+}
+
+test "a blind side is shown as unknown, along with the dangers that may come from it" {
+  text = tide_screen(half_blind_view())
+  expect text.starts_with("~~~ Tide 24 of 36, winter, MOON TIDE")
+  expect text.contains(" d   0/4     0/0    blind, 1 scar\n")
+  expect text.contains("Food 12/40   Grip 20   Crawl 1\n")
+  expect text.contains("STARVING: hungry tide 1 of 3\n")
+  expect text.count("????????") == 3 and text.contains(" 16-29 ?")
+  expect text.lines().all(line => line.size < 80)
+}
