@@ -1,6 +1,6 @@
 // One starfish's life, a tide at a time.
 import random { Rng }
-import ./body { Body, Budget, Digestion }
+import ./body { Body, Digestion }
 import ./place { Place, Prey, food_in }
 import ./plan { Plan }
 import ./pool { Pool }
@@ -89,11 +89,9 @@ pub fn Game.live(edit self, plan: Plan) -> Report {
   }
 
   meal = caught?.food else 0
-  digestion = @body.digest(meal, prying, Budget {
-    living: plan.living_cost(@place) + if holds { 0 } else { bruising_cost },
-    regrow: plan.regrow,
-    spawn: plan.spawn.limit(@body.stored() + meal),
-  })
+  var budget = plan.budget(@place, @body.stored() + meal)
+  if not holds { budget.living += bruising_cost }
+  digestion = @body.digest(meal, prying, budget)
 
   young = young_from(digestion.spawned, @pool.open_places(), @tide)
   washed_to: Place? = if holds { none } else { Place { side: place.side, height: :floor } }

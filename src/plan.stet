@@ -1,5 +1,5 @@
 // What the player means to do in one tide, and the reasons that a plan can't be carried out.
-import ./body { Body }
+import ./body { Body, Budget }
 import ./place { Place, Prey }
 import ./side { Side }
 
@@ -22,15 +22,12 @@ pub fn Plan.prying(self) -> List<Side> {
 
 pub fn Plan.place_from(self, start: Place) -> Place { @destination else start }
 
-pub fn Plan.living_cost(self, start: Place) -> Size {
-  resting_cost + start.steps_to(@place_from(start))
-}
-
-// Returns the most that may go to spawning, out of this much food.
-pub fn Spawning.limit(self, food: Size) -> Size {
-  match self {
-    :up_to(amount) => amount
-    :all => food
+// Returns what the plan asks of this much food, which counts both the stores and the meal.
+pub fn Plan.budget(self, start: Place, food: Size) -> Budget {
+  Budget {
+    living: resting_cost + start.steps_to(@place_from(start)),
+    regrow: @regrow,
+    spawn: if @spawn is :up_to(amount) { amount } else { food },
   }
 }
 

@@ -1,0 +1,133 @@
+// Puts plans, refusals and events into words.
+import ./body { Digestion, regrowth_cost }
+import ./game { Report, Seizure, bruising_cost }
+import ./place { Prey, food_in }
+import ./plan { Flaw, Plan }
+import ./screen { range_text }
+import ./senses { View }
+import ./side { Side }
+
+pub fn arm_names(sides: [Side]) -> Text {
+  "{if sides.size == 1 { "arm" } else { "arms" }} {sides.map(side => side.name).join(", ")}"
+}
+
+fn prey_count(prey: Prey, count: Int) -> Text { count.with_noun(prey.name, prey.plural) }
+
+pub fn flaw_text(flaw: Flaw) -> Text {
+  match flaw {
+    :too_far(place, range) =>
+      "{place.name()} is too far. You can crawl {range.with_noun("step", "steps")}."
+    :missing_arm(side) => "Arm {side.name} is gone, so it can't pry."
+    :wrong_height(prey, place) =>
+      "No {prey.plural} live at {place.name()}, which is on the {place.height.name}."
+    :too_weak(prey, pull) => "A {prey.name} takes a pull of {prey.pull}, and that's only {pull}."
+    :fully_grown(side) => "Arm {side.name} can't grow any longer."
+  }
+}
+
+// Says what a plan without flaws would come to, as far as the starfish can tell.
+pub fn preview(view: View, plan: Plan) -> Text {
+  place = plan.place_from(view.place)
+  var text = "Plan: {if place == view.place { "stay at" } else { "crawl to" }} {place.name()}"
+  var meal: Int? = 0
+  if plan.hunt is some(hunt) {
+    text.add(", and pry with {arm_names(hunt.arms)}")
+    if view.at(place) is some(patch) {
+      count = patch.opened_by(hunt.prey, view.body.pull(hunt.arms))
+      food = count * food_in(hunt.prey, place.height)
+      text.add(" to open {prey_count(hunt.prey, count)} for {food} food")
+      meal = food
+    } else {
+      text.add(" at whatever {hunt.prey.plural} are there")
+      meal = none
+    }
+  }
+
+  "{text}.\n  {risks(view, plan)}\n  {spending(view, plan, meal)}\n"
+}
+
+fn risks(view: View, plan: Plan) -> Text {
+  place = plan.place_from(view.place)
+  grip = view.body.grip(plan.prying())
+  wave = view.wave_at(place)
+  verdict = if grip >= wave.most {
+    "you'll hold"
+  } else if grip >= wave.least {
+    "you MAY be torn off"
+  } else {
+    "you WILL be torn off"
+  }
+
+  gull = view.gull_odds_at(place).map(odds => "{odds}%") else "unknown"
+  "Grip {grip} against a wave of {range_text(wave)}: {verdict}. Gull risk: {gull}."
+}
+
+// The meal is none if it can't be foreseen.
+fn spending(view: View, plan: Plan, meal: Int?) -> Text {
+  food = meal else 0
+  var body = copy view.body
+  digestion = body.digest(food, plan.prying(), plan.budget(view.place, body.stored() + food))
+  condition = if meal is none { "If you find nothing" } else { "If you hold" }
+  "{condition}: {digestion_text(digestion)}, leaving {body.stored()}."
+}
+
+fn digestion_text(digestion: Digestion) -> Text {
+  if digestion.went_hungry { return "too little food to live on, so an arm WITHERS" }
+  var uses: List<Text> = ["{digestion.lived} to live"]
+  if not digestion.grown.is_empty() {
+    uses.push("{regrowth_cost * digestion.grown.size} to regrow {arm_names(digestion.grown)}")
+  }
+
+  if digestion.spawned > 0 { uses.push("{digestion.spawned} to spawn") }
+  if digestion.wasted > 0 { uses.push("{digestion.wasted} wasted for lack of room") }
+  uses.join(", ")
+}
+
+pub fn report_text(report: Report) -> Text {
+  var text = "A wave of {report.wave} breaks over {report.place.name()}"
+  if report.washed_to is some(place) {
+    text.add(", and tears off your grip of {report.grip}.\n")
+    text.add(
+      "You tumble to {place.name()} with nothing, and healing takes {bruising_cost} more food.\n"
+    )
+  } else {
+    text.add(". Your grip of {report.grip} holds.\n")
+  }
+
+  if report.caught is some(caught) {
+    text.add(
+      if caught.count == 0 {
+        "You feel about for {caught.prey.plural}, and find none.\n"
+      } else {
+        "You pry open {prey_count(caught.prey, caught.count)}, and slide your stomach in: {caught.food} food.\n"
+      }
+    )
+  }
+
+  text.add("Food: {digestion_text(report.digestion)}.\n")
+  if report.digestion.spawned > 0 {
+    text.add(
+      "Your spawn clouds the water, and {report.young.with_commas()} young find room to settle.\n"
+    )
+  }
+
+  text
+}
+
+pub fn seizure_text(view: View, seizure: Seizure) -> Text {
+  var text = "The water drops, and a GULL has you by {arm_names(seizure.arms)}!\n"
+  for side in seizure.arms {
+    arm = view.body.arm(side)
+    future = if arm.limit == 1 {
+      "It will never regrow"
+    } else {
+      "It will regrow only to {arm.limit - 1}"
+    }
+
+    text.add(
+      "  shed {side.name}   Escape, and lose length {arm.length} and {arm.food} food. {future}.\n"
+    )
+  }
+
+  text + "  cling    A {seizure.cling_odds}% chance that it gives up. If not, you're eaten.\n"
+}

@@ -1,0 +1,61 @@
+import ./game { Catch, Game }
+import ./place { Place }
+import ./plan { Hunt }
+import ./pool { Patch }
+import ./senses { sense }
+import ./weather { Swell }
+
+const c1 = Place { side: :c, height: :rim }
+const pry_on_rim = Plan { destination: c1, hunt: Hunt { prey: :mussel, arms: [:a, :b] } }
+
+fn view_of(patch: Patch?, force: Size) -> View {
+  var view = View { ..sense(Game.new(1)), swell: Swell { from: :c, force }, gull: :b }
+  view.patches[c1.index()] = patch
+  view
+}
+
+test "a preview gives the meal, the risks and the spending" {
+  view = view_of(Patch { mussels: 4, residents: 0 }, 12)
+  expect preview(view, Plan { ..pry_on_rim, spawn: :up_to(5) }).lines() == [
+    "Plan: crawl to c1, and pry with arms a, b to open 2 mussels for 12 food.",
+    "  Grip 15 against a wave of 12-15: you'll hold. Gull risk: 45%.",
+    "  If you hold: 3 to live, 5 to spawn, leaving 19.",
+  ]
+}
+
+test "a preview warns of a wave that may be too strong" {
+  expect preview(view_of(none, each(13, 15)), pry_on_rim).contains("you MAY be torn off")
+  expect preview(view_of(none, 16), pry_on_rim).contains("you WILL be torn off")
+}
+
+test "a preview doesn't count prey that can't be sensed" {
+  text = preview(view_of(none, 0), pry_on_rim)
+  expect text.contains("at whatever mussels are there") and text.contains("If you find nothing")
+}
+
+test "a report tells the tide in order" {
+  report = Report {
+    place: c1,
+    wave: 9,
+    grip: 10,
+    washed_to: none,
+    caught: Catch { prey: :mussel, count: 1, food: 6 },
+    digestion: Digestion { lived: 2, went_hungry: false, grown: [:e], spawned: 4, wasted: 0 },
+    young: 52,
+  }
+
+  expect report_text(report).lines() == [
+    "A wave of 9 breaks over c1. Your grip of 10 holds.",
+    "You pry open 1 mussel, and slide your stomach in: 6 food.",
+    "Food: 2 to live, 3 to regrow arm e, 4 to spawn.",
+    "Your spawn clouds the water, and 52 young find room to settle.",
+  ]
+}
+
+test "a seizure states the price of each choice" {
+  expect seizure_text(view_of(none, 0), Seizure { arms: [:d], cling_odds: 50 }).lines() == [
+    "The water drops, and a GULL has you by arm d!",
+    "  shed d   Escape, and lose length 5 and 3 food. It will regrow only to 4.",
+    "  cling    A 50% chance that it gives up. If not, you're eaten.",
+  ]
+}
