@@ -1,5 +1,32 @@
-import ./game { Game }
-import ./screen
-import ./senses { sense }
+// five-arms [--seed N]
+//
+// Plays one starfish's year, a line at a time.
+import cli
+import io
+import ./session { Session }
 
-fn main() { Console.print(screen.tide_screen(sense(Game.new(1)))) }
+// Live a year as a tide pool starfish.
+data Options {
+  seed: Int?,  // play the same pool and weather again
+}
+
+Options is cli.Cli { seed as "--seed N" }
+
+fn main() -> u8 {
+  options = cli.read<Options>("five-arms") catch e { return cli.report(e) }
+  seed = options.seed else Random.below(1_000_000)
+  play(Session.new(seed)) catch e { return io.report(2, "five-arms: {e}") }
+  Console.print("To live this year again, start with --seed {seed}")
+  0
+}
+
+fn play(take session: Session) {
+  var input = io.stdin()
+  show(session.opening())
+  while not session.is_over() {
+    line = if input.read_line() is some(bytes) { bytes.utf8_lossy() } else { "quit" }
+    show(session.respond(line) catch refusal { refusal.message })
+  }
+}
+
+fn show(text: Str) { Console.print("{text.trim_end()}\n") }

@@ -1,0 +1,31 @@
+// These tests run the real main on a simulated machine.
+import server/scenarios { run_command }
+
+fn with_game(scene: fn()) { scenarios.run(main, autostart: false, scene) }
+
+test "a starfish that never hunts starves, and later lines are left unread" with scenarios {
+  with_game(() => {
+    played = run_command("--seed 1", input: "crawl c3, spawn all, go\ngo\ngo\ngo\nhelp\n")
+    expect played.exit_code == 0 and played.stderr == ""
+    expect played.stdout.contains("You have starved. You leave 180 young.")
+    expect not played.stdout.contains("Plan each tide")
+  })
+}
+
+test "the end of the input is the same as quit" with scenarios {
+  with_game(() => {
+    expect run_command("--seed 5", input: "go") == run_command("--seed 5", input: "go\r\nquit\r\n")
+  })
+}
+
+test "a game with no seed says which one plays it again" with scenarios {
+  with_game(() => {
+    first = run_command("", input: "go\n")
+    seed = first.stdout.words().last() else panic("nothing was printed")
+    expect run_command("--seed {seed}", input: "go\n") == first
+  })
+}
+
+test "a wrong option is refused" with scenarios {
+  with_game(() => { expect run_command("--seed x").exit_code == 2 })
+}

@@ -1,0 +1,104 @@
+// A conversation with the player: each line of theirs gets a reply, with no ports used.
+import ./command { Order }
+import ./game { Ending, Game }
+import ./narration
+import ./plan { Plan }
+import ./screen
+import ./senses { sense }
+import ./side { Side }
+
+const help: [u8] = embed "help.txt"
+
+const introduction = """
+  FIVE ARMS, ONE STOMACH
+
+  You're a starfish, with a year to leave as many young as you can. Your arms
+  are your legs, your tools and your pantry. Eat, keep the mussels from choking
+  the pool, and save up to spawn under the moon. Type help for the rules.
+  To begin, try: pry limpets a b
+  """
+
+pub type Session { game: Game, plan: Plan = Plan {}, has_quit: Bool = false }
+pub data Refusal { message: Text }
+
+pub fn Session.new(seed: Int) -> Session { Session { game: Game.new(seed) } }
+pub fn Session.is_over(self) -> Bool { @has_quit or @game.phase is :over(_) }
+pub fn Session.opening(self) -> Text { "{introduction}\n\n{@situation()}" }
+
+pub fn Session.respond(edit self, line: Str) -> Text {
+  // A line that's refused changes nothing, even if it began with orders that were good.
+  claim if fails { identical(self, old self) }
+
+  parsed = command.parse(line) catch mistake { fail Refusal { message: mistake.message } }
+  match parsed {
+    :plan(orders, then_go) => @follow(orders, then_go)
+    :shed(side) => @shed(side)
+    :cling => @cling()
+    :look => @situation()
+    :diary => "The diary is blank.\n"
+    :help => help.utf8_lossy()
+    :quit => {
+      @has_quit = true
+      "You leave the starfish to its pool.\n"
+    }
+  }
+}
+
+fn Session.follow(edit self, orders: [Order], then_go: Bool) -> Text {
+  if @game.phase is not :planning {
+    fail Refusal { message: "The gull won't wait. Shed an arm, or cling." }
+  }
+
+  revised = command.revise(@plan, orders)
+  if revised.flaw(@game.body, @game.place) is some(flaw) {
+    fail Refusal { message: narration.flaw_text(flaw) }
+  }
+
+  if not then_go {
+    @plan = revised
+    return narration.preview(sense(@game), @plan) + "Add or change an order, or say go.\n"
+  }
+
+  report = @game.live(revised)
+  @plan = Plan {}
+  "{narration.report_text(report)}\n{@situation()}"
+}
+
+fn Session.shed(edit self, side: Side) -> Text {
+  :seized(seizure) = @game.phase else fail no_gull()
+  if not seizure.arms.has(side) {
+    fail Refusal { message: "The gull has you by {narration.arm_names(seizure.arms)}." }
+  }
+
+  food = @game.shed(side)
+  "You let go of arm {side.name}. The gull flies off with it, and its {food} food.\n\n{@situation()}"
+}
+
+fn Session.cling(edit self) -> Text {
+  if @game.phase is not :seized(_) { fail no_gull() }
+  outcome = if @game.cling() {
+    "The gull tugs, slips and gives up."
+  } else {
+    "The gull is stronger."
+  }
+
+  "You cling. {outcome}\n\n{@situation()}"
+}
+
+fn no_gull() -> Refusal { Refusal { message: "No gull has hold of you." } }
+
+fn Session.situation(self) -> Text {
+  view = sense(@game)
+  match @game.phase {
+    :planning => screen.tide_screen(view) + "What's your plan?\n"
+    :seized(seizure) => narration.seizure_text(view, seizure)
+    :over(ending) => "{epitaph(ending)} You leave {view.young.with_commas()} young.\n"
+  }
+}
+
+table epitaph(ending: Ending) -> Str {
+  :survived => "The year is over, and you're still on the rock."
+  :starved  => "You have starved."
+  :armless  => "With no arm left to hold on by, you wash out to sea."
+  :eaten    => "You have been eaten."
+}

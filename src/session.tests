@@ -1,0 +1,40 @@
+fn Session.refusal(edit self, line: Str) -> Text? {
+  _ = @respond(line) catch refusal { return refusal.message }
+  none
+}
+
+// In this year, the first tide's gull catches a starfish at c1 by arms b and a.
+const gull_seed = 1
+
+test "orders build up a plan, and go carries it out" {
+  var session = Session.new(1)
+  expect session.respond("crawl c3").starts_with("Plan: crawl to c3.")
+  expect session.respond("pry clams abc")
+    .starts_with("Plan: crawl to c3, and pry with arms a, b, c")
+  expect session.game.tide == 1
+  expect session.respond("go").contains("You pry open 1 clam")
+  expect session.game.tide == 2 and session.plan == Plan {}
+}
+
+test "a refused line leaves the plan and the tide as they were" {
+  var session = Session.new(1)
+  _ = session.respond("pry limpets a")
+  before = copy session
+  expect session.refusal("spawn 3, crawl a1, go") == "a1 is too far. You can crawl 2 steps."
+  expect session.refusal("crawl c1, go") == "No limpets live at c1, which is on the rim."
+  expect session.refusal("crawl c3, pry clam a b")
+    == "A clam takes a pull of 12, and that's only 10."
+  expect session.refusal("regrow a") == "Arm a can't grow any longer."
+  expect session.refusal(each("shed a", "cling")) == "No gull has hold of you."
+  expect session.plan == before.plan and session.game.tide == 1
+}
+
+test "a gull has to be answered, with one of the arms that it holds" {
+  var session = Session.new(gull_seed)
+  expect session.respond("crawl c1, go").contains("a GULL has you by arms b, a!")
+  expect session.refusal("go") == "The gull won't wait. Shed an arm, or cling."
+  expect session.refusal("shed d") == "The gull has you by arms b, a."
+  expect session.respond("look").contains("a GULL has you")
+  expect session.respond("shed b").starts_with("You let go of arm b.")
+  expect session.refusal("pry mussels b") == "Arm b is gone, so it can't pry."
+}
