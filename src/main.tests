@@ -7,7 +7,7 @@ test "a starfish that never hunts starves, and later lines are left unread" with
   with_game(() => {
     played = run_command("--seed 1", input: "crawl c3, spawn all, go\ngo\ngo\ngo\nhelp\n")
     expect played.exit_code == 0 and played.stderr == ""
-    expect played.stdout.contains("You have starved. You leave 180 young.")
+    expect played.stdout.contains("You have starved. Young settled: 180.")
     expect not played.stdout.contains("Plan each tide")
   })
 }

@@ -1,11 +1,13 @@
 // A conversation with the player: each line of theirs gets a reply, with no ports used.
 import ./command { Order }
+import ./diary { Diary }
 import ./game { Ending, Game }
 import ./narration
 import ./plan { Plan }
 import ./screen
 import ./senses { sense }
 import ./side { Side }
+import ./weather { Tide }
 
 const help: [u8] = embed "help.txt"
 
@@ -18,10 +20,14 @@ const introduction = """
   To begin, try: pry limpets a b
   """
 
-pub type Session { game: Game, plan: Plan = Plan {}, has_quit: Bool = false }
+pub type Session { game: Game, diary: Diary, plan: Plan = Plan {}, has_quit: Bool = false }
 pub data Refusal { message: Text }
 
-pub fn Session.new(seed: Int) -> Session { Session { game: Game.new(seed) } }
+pub fn Session.new(seed: Int) -> Session {
+  game = Game.new(seed)
+  Session { game, diary: Diary.new(sense(game)) }
+}
+
 pub fn Session.is_over(self) -> Bool { @has_quit or @game.phase is :over(_) }
 pub fn Session.opening(self) -> Text { "{introduction}\n\n{@situation()}" }
 
@@ -35,11 +41,11 @@ pub fn Session.respond(edit self, line: Str) -> Text {
     :shed(side) => @shed(side)
     :cling => @cling()
     :look => @situation()
-    :diary => "The diary is blank.\n"
+    :diary => @diary.text
     :help => help.utf8_lossy()
     :quit => {
       @has_quit = true
-      "You leave the starfish to its pool.\n"
+      @last_page("You leave the starfish to its pool.")
     }
   }
 }
@@ -59,9 +65,11 @@ fn Session.follow(edit self, orders: [Order], then_go: Bool) -> Text {
     return narration.preview(sense(@game), @plan) + "Add or change an order, or say go.\n"
   }
 
+  tide = @game.tide
   report = @game.live(revised)
+  @diary.note_report(tide, @game.body, report)
   @plan = Plan {}
-  "{narration.report_text(report)}\n{@situation()}"
+  "{narration.report_text(report)}\n{@carry_on(tide)}"
 }
 
 fn Session.shed(edit self, side: Side) -> Text {
@@ -70,29 +78,47 @@ fn Session.shed(edit self, side: Side) -> Text {
     fail Refusal { message: "The gull has you by {narration.arm_names(seizure.arms)}." }
   }
 
+  tide = @game.tide
   food = @game.shed(side)
-  "You let go of arm {side.name}. The gull flies off with it, and its {food} food.\n\n{@situation()}"
+  @diary.note(tide, @game.body, "Shed arm {side.name} to a gull, with {food} food in it.")
+  "You let go of arm {side.name}. The gull flies off with it, and its {food} food.\n\n{@carry_on(tide)}"
 }
 
 fn Session.cling(edit self) -> Text {
   if @game.phase is not :seized(_) { fail no_gull() }
-  outcome = if @game.cling() {
-    "The gull tugs, slips and gives up."
-  } else {
-    "The gull is stronger."
+  tide = @game.tide
+  if not @game.cling() {
+    return "You cling, but the gull is stronger.\n\n{@carry_on(tide)}"
   }
 
-  "You cling. {outcome}\n\n{@situation()}"
+  @diary.note(tide, @game.body, "Clung on until a gull gave up.")
+  "You cling. The gull tugs, slips and gives up.\n\n{@carry_on(tide)}"
 }
 
 fn no_gull() -> Refusal { Refusal { message: "No gull has hold of you." } }
+
+// Writes up the tide that was just played, unless a gull has still to be answered, and shows what
+// comes next.
+fn Session.carry_on(edit self, tide: Tide) -> Text {
+  if @game.phase is :seized(_) { return @situation() }
+  view = sense(@game)
+  @diary.note_pool(tide, view)
+  if @game.phase is :over(ending) { return @last_page(epitaph(ending)) }
+  @diary.sketch_if_season_ends(tide, view)
+  @situation()
+}
+
+fn Session.last_page(edit self, farewell: Str) -> Text {
+  @diary.close("The last page, at tide {@game.tide}.", @game.body, @game.pool)
+  "{@diary.text}\n{farewell} Young settled: {@game.young.with_commas()}.\n"
+}
 
 fn Session.situation(self) -> Text {
   view = sense(@game)
   match @game.phase {
     :planning => screen.tide_screen(view) + "What's your plan?\n"
     :seized(seizure) => narration.seizure_text(view, seizure)
-    :over(ending) => "{epitaph(ending)} You leave {view.young.with_commas()} young.\n"
+    :over(ending) => epitaph(ending)
   }
 }
 

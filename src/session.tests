@@ -38,3 +38,16 @@ test "a gull has to be answered, with one of the arms that it holds" {
   expect session.respond("shed b").starts_with("You let go of arm b.")
   expect session.refusal("pry mussels b") == "Arm b is gone, so it can't pry."
 }
+
+test "the diary records a shed arm, and its last page accounts for the food" {
+  var session = Session.new(gull_seed)
+  for line in ["crawl c1, pry mussels ab, go", "shed b", "crawl c2, regrow b, spawn 2, go"] {
+    _ = session.respond(line)
+  }
+
+  diary = session.respond("diary")
+  expect diary.contains("Tide  1  a5 b0 c5 d5 e5  Shed arm b to a gull, with 5 food in it.\n")
+  expect diary.contains("Tide  2  a5 b1 c5 d5 e5  A bud shows where arm b was.\n")
+  expect session.respond("quit")
+    .contains("Of 27 food eaten, 6 went to living, 3 to regrowth and 2 to young.\nGulls took 5,")
+}
