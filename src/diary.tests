@@ -44,6 +44,6 @@ test "a season's sketch leaves out what isn't sensed" {
   diary.sketch_if_season_ends(8, view)
   expect diary.text == ""
   diary.sketch_if_season_ends(9, view)
-  expect diary.text.contains("The end of summer.") and diary.text.contains("1 ???????? mmmm....")
+  expect diary.text.contains("The end of summer.") and diary.text.contains("1 ???????? mmm.....")
   expect diary.text.contains("16 barnacles seen on the rim")
 }

@@ -12,7 +12,7 @@ pub type Bed = Int where 0 <= it <= max_bed
 data Habitat { first_bed: Bed, spread_tides: Int, room: Size, return_tides: Int }
 
 table habitat(height: Height) -> Habitat {
-  :rim   => Habitat { first_bed: 3, spread_tides: 4, room: 4, return_tides: 2 }
+  :rim   => Habitat { first_bed: 2, spread_tides: 4, room: 4, return_tides: 2 }
   :shelf => Habitat { first_bed: 1, spread_tides: 5, room: 3, return_tides: 4 }
   :floor => Habitat { first_bed: 0, spread_tides: 7, room: 1, return_tides: 12 }
 }

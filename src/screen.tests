@@ -14,15 +14,15 @@ test "the map shows each place's prey and dangers" {
   view = View { ..sense(Game.new(1)), swell: Swell { from: :a, force: 12 }, gull: :c }
   expect map(view).lines() == [
     "               a            b            c            d            e",
-    "1 rim          mmmmm...     mmmm....     mmmmm...     mmm.....     mmmmm...",
+    "1 rim          mmmm....     mmm.....     mmmm....     mm......     mmmm....",
     "  barnacles    ^^^^         ^^^^         ^^^^         ^^^^         ^^^^",
-    "  wave, gull   12-15 20%    10-13 45%    8-11 70%     8-11 45%     10-13 20%",
+    "  wave, gull   12-15 25%    10-13 45%    8-11 70%     8-11 45%     10-13 25%",
     "2 shelf        mmm.....     mmm.....    [mm......]    m.......     m.......",
     "  limpets      nnn          nnn          nnn          nnn          nnn",
-    "  wave, gull   8-11 5%      6-9 20%      4-7 40%      4-7 20%      6-9 5%",
+    "  wave, gull   8-11 15%     6-9 25%      4-7 40%      4-7 25%      6-9 15%",
     "3 floor        m.......     m.......     m.......     m.......     mm......",
     "  clams        O            O            O            O            O",
-    "  wave, gull   4-7          2-5          0-3 10%      0-3          2-5",
+    "  wave, gull   4-7          2-5 10%      0-3 20%      0-3 10%      2-5",
   ]
 }
 

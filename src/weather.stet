@@ -13,10 +13,10 @@ pub type Percent = Int where 0 <= it <= 100
 pub type Roll = Int where 0 <= it < 100
 
 pub table Season | least_swell: Size | most_swell: Size | gull_odds: Percent {
-  summer         | 8                 | 15               | 60
-  autumn         | 11                | 20               | 50
-  winter         | 16                | 26               | 35
-  spring         | 9                 | 18               | 80
+  summer         | 8                 | 15               | 75
+  autumn         | 11                | 20               | 70
+  winter         | 16                | 26               | 50
+  spring         | 9                 | 18               | 90
 }
 
 pub fn season_of(tide: Tide) -> Season { Season.all[(tide - 1) / season_tides] }
@@ -46,11 +46,12 @@ pub fn strike_odds(gull: Side, place: Place) -> Percent {
 table exposure(height: Height, distance: Int) -> Percent {
   :rim   | 0 => 70
   :rim   | 1 => 45
-  :rim   | _ => 20
+  :rim   | _ => 25
   :shelf | 0 => 40
-  :shelf | 1 => 20
-  :shelf | _ => 5
-  :floor | 0 => 10
+  :shelf | 1 => 25
+  :shelf | _ => 15
+  :floor | 0 => 20
+  :floor | 1 => 10
   :floor | _ => 0
 }
 
