@@ -108,6 +108,7 @@ pub fn Body.digest(edit self, meal: Size, prying: [Side], budget: Budget) -> Dig
   claim 0 <= result.lived <= budget.living and 0 <= result.spawned <= budget.spawn
   claim result.wasted == 0 or (result.wasted > 0 and @stored() == @capacity())
   claim result.went_hungry == ((old self).stored() + meal < budget.living)
+  claim @size() <= (old self).size() + result.grown.size
   claim result.went_hungry or @size() == (old self).size() + result.grown.size
   claim every side: Side {
     @arm(side).limit == (old self).arm(side).limit

@@ -3,7 +3,7 @@ import random { Rng }
 import ./body { Body, Digestion }
 import ./place { Place, Prey, food_in }
 import ./plan { Plan }
-import ./pool { Pool }
+import ./pool { Pool, has_spread }
 import ./side { Side }
 import ./weather { Tide, Weather, last_tide, season_of, tides_to_moon }
 
@@ -67,11 +67,29 @@ pub fn Game.live(edit self, plan: Plan) -> Report {
   claim result.wave == old @weather.wave_at(plan.place_from(@place))
   claim result.grip == length_left_on_rock(old @body, plan)
   claim (result.washed_to is not none) == (result.wave > result.grip)
-  claim @place == (result.washed_to else plan.place_from(old @place))
+  claim result.place == plan.place_from(old @place)
+    and @place == (result.washed_to else result.place)
+  claim (result.caught is not none) == (plan.hunt is not none and result.washed_to is none)
 
-  // The body gets only what was caught, and nothing is caught by a starfish that's torn off.
+  // The body gets only what was caught, which was really there, and within the prying arms' pull.
   claim @body.ledger.eaten == old @body.ledger.eaten + result.meal()
-  claim result.washed_to is none or result.caught is none
+  claim if result.caught is some(caught) {
+    caught.food == caught.count * food_in(caught.prey, result.place.height)
+      and caught.count * caught.prey.pull <= (old @body).size() - result.grip
+      and caught.count <= (old @pool).at(result.place).count(caught.prey)
+  }
+
+  // A bed loses just the mussels that were eaten, and spreads wherever there was no hunt.
+  claim every place: Place {
+    if place == result.place and result.caught is some(caught) {
+      @pool.at(place).mussels
+        == (old @pool).at(place).mussels - if caught.prey == :mussel { caught.count } else { 0 }
+    } else {
+      has_spread((old @pool).at(place), @pool.at(place), place.height)
+    }
+  }
+
+  // Regrowth is gradual, and scars stay.
   claim every side: Side {
     @body.arm(side).length <= (old @body).arm(side).length + 1
       and @body.arm(side).limit == (old @body).arm(side).limit
@@ -151,6 +169,8 @@ pub fn Game.shed(edit self, side: Side) -> Int {
 
 // Stakes the whole animal on its grip, and returns whether the gull gave up.
 pub fn Game.cling(edit self) -> Bool {
+  claim @body == old @body
+
   :seized(seizure) = @phase else panic("only a seized starfish clings")
   escapes = @weather.cling_roll < seizure.cling_odds
   if escapes { @end_tide() } else { @phase = :over(:eaten) }

@@ -88,7 +88,7 @@ pub fn Pool.grow(edit self, tide: Size, hunted: Place?) {
 }
 
 // The bed has gained a mussel, is a tide nearer to gaining one, or can get no thicker.
-spec fn has_spread(before: Patch, after: Patch, height: Height) -> Bool {
+pub spec fn has_spread(before: Patch, after: Patch, height: Height) -> Bool {
   after.mussels == before.mussels + 1
     or (after.mussels == before.mussels
       and (after.mussels == max_bed or before.spat < after.spat < habitat(height).spread_tides))
