@@ -68,7 +68,13 @@ fn spending(view: View, plan: Plan, meal: Int?) -> Text {
   var body = copy view.body
   digestion = body.digest(food, plan.prying(), plan.budget(view.place, body.stored() + food))
   condition = if meal is none { "If you find nothing" } else { "If you hold" }
-  "{condition}: {digestion_text(digestion)}, leaving {body.stored()}."
+  var text = "{condition}: {digestion_text(digestion)}, leaving {body.stored()}."
+  unpaid = plan.regrow.filter(side => not digestion.grown.has(side))
+  if not unpaid.is_empty() {
+    text.add("\n  There won't be enough to regrow {arm_names(unpaid)}.")
+  }
+
+  text
 }
 
 fn digestion_text(digestion: Digestion) -> Text {

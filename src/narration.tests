@@ -59,3 +59,10 @@ test "a seizure states the price of each choice" {
     "  cling    A 50% chance that it gives up. If not, you're eaten.",
   ]
 }
+
+test "a preview says which regrowth can't be paid for" {
+  var view = view_of(none, 0)
+  for side in Side.all[..3] { _ = view.body.shed(side) }
+  expect preview(view, Plan { regrow: [:a, :b] })
+    .ends_with("3 to regrow arm a, leaving 1.\n  There won't be enough to regrow arm b.\n")
+}

@@ -49,6 +49,7 @@ fn arm_line(side: Side, arm: Arm) -> Text {
   var remarks = List<Text>()
   if not arm.has_eye() { remarks.push("blind") }
   if arm.scars() > 0 { remarks.push(arm.scars().with_noun("scar", "scars")) }
+  if arm.can_grow() { remarks.push("can regrow") }
   food = "{arm.food}/{arm.capacity()}"
   " {side.name}   {arm.length}/{arm.limit}     {food.pad_end(7)}{remarks.join(", ")}"
 }

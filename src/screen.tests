@@ -29,7 +29,7 @@ test "the map shows each place's prey and dangers" {
 test "a blind side is shown as unknown, along with the dangers that may come from it" {
   text = tide_screen(half_blind_view())
   expect text.starts_with("~~~ Tide 24 of 36, winter, MOON TIDE")
-  expect text.contains(" d   0/4     0/0    blind, 1 scar\n")
+  expect text.contains(" d   0/4     0/0    blind, 1 scar, can regrow\n")
   expect text.contains("Food 12/40   Grip 20   Crawl 1\n")
   expect text.contains("STARVING: hungry tide 1 of 3\n")
   expect text.count("????????") == 3 and text.contains(" 16-29 ?")

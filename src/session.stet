@@ -16,8 +16,8 @@ const introduction = """
 
   You're a starfish, with a year to leave as many young as you can. Your arms
   are your legs, your tools and your pantry. Eat, keep the mussels from choking
-  the pool, and save up to spawn under the moon. Type help for the rules.
-  To begin, try: pry limpets a b
+  the pool, and save up to spawn under the moon. A good year leaves 6,000.
+  Type help for the rules. To begin, try: pry limpets a b
   """
 
 pub type Session { game: Game, diary: Diary, plan: Plan = Plan {}, has_quit: Bool = false }
