@@ -3,6 +3,7 @@ import ./body { Body, food_per_length, full_length }
 import ./pool { Patch, max_bed }
 import ./side { Side }
 
+pub const screen_width = 79
 const star_width = 30
 const center_row = full_length
 const center_column = 12
@@ -51,4 +52,22 @@ pub fn beside_star(body: Body, lines: [Text]) -> Text {
   }
 
   text
+}
+
+// Breaks each line that's too wide for a terminal at a space, and indents what's carried over.
+pub fn wrap(text: Str) -> Text {
+  var wrapped = ""
+  for line in text.lines() {
+    var rest = line, indent = ""
+    while indent.size + rest.size > screen_width
+        and rest.first_bytes(screen_width - indent.size).find_last(' ') is some(space) {
+      wrapped.add("{indent}{rest[..space]}\n")
+      rest = rest[space + 1..]
+      indent = "    "
+    }
+
+    wrapped.add("{indent}{rest}\n")
+  }
+
+  wrapped
 }

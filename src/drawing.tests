@@ -24,3 +24,9 @@ test "a bed is drawn thin, choked or unseen" {
   expect bed(Patch { mussels: 6, residents: 0 }) == "MMMMMM.."
   expect bed(none) == "????????"
 }
+
+test "only a line that's too wide is broken" {
+  word = "x".repeat(39)
+  expect wrap("{word} {word}\n\n  a  b\n") == "{word} {word}\n\n  a  b\n"
+  expect wrap("{word} {word}. {word}\n") == "{word}\n    {word}.\n    {word}\n"
+}

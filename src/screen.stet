@@ -26,7 +26,7 @@ fn heading(view: View) -> Text {
   }
 
   title = "~~~ Tide {view.tide} of {last_tide}, {season_of(view.tide).name}, {moon} "
-  title.pad_end(78, '~') + "\n"
+  title.pad_end(drawing.screen_width, '~') + "\n"
 }
 
 fn body_lines(view: View) -> List<Text> {

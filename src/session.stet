@@ -1,6 +1,7 @@
 // A conversation with the player: each line of theirs gets a reply, with no ports used.
 import ./command { Order }
 import ./diary { Diary }
+import ./drawing
 import ./game { Ending, Game }
 import ./narration
 import ./plan { Plan }
@@ -36,7 +37,7 @@ pub fn Session.respond(edit self, line: Str) -> Text {
   claim if fails { identical(self, old self) }
 
   parsed = command.parse(line) catch mistake { fail Refusal { message: mistake.message } }
-  match parsed {
+  reply = match parsed {
     :plan(orders, then_go) => @follow(orders, then_go)
     :shed(side) => @shed(side)
     :cling => @cling()
@@ -48,6 +49,8 @@ pub fn Session.respond(edit self, line: Str) -> Text {
       @last_page("You leave the starfish to its pool.")
     }
   }
+
+  drawing.wrap(reply)
 }
 
 fn Session.follow(edit self, orders: [Order], then_go: Bool) -> Text {

@@ -1,3 +1,6 @@
+import random
+import ./place { Prey, places }
+
 fn Session.refusal(edit self, line: Str) -> Text? {
   _ = @respond(line) catch refusal { return refusal.message }
   none
@@ -50,4 +53,45 @@ test "the diary records a shed arm, and its last page accounts for the food" {
   expect diary.contains("Tide  2  a5 b1 c5 d5 e5  A bud shows where arm b was.\n")
   expect session.respond("quit")
     .contains("Of 27 food eaten, 6 went to living, 3 to regrowth and 2 to young.\nGulls took 5,")
+}
+
+// Makes up a line that's well formed, though it's often against the rules.
+fn any_line(edit rng: random.Rng, game: Game) -> Text {
+  if game.phase is :seized(_) {
+    return if rng.below(20) == 0 { "cling" } else { "shed {Side.all[rng.below(5)].name}" }
+  }
+
+  var orders = List<Text>()
+  arms = rng.sample(Side.all, rng.between(1, 4)).map(side => side.name).join("")
+  if rng.below(3) > 0 { orders.push("crawl {places[rng.below(places.size)].name()}") }
+  if rng.below(9) > 0 { orders.push("pry {Prey.all[rng.below(4)].name} {arms}") }
+  if rng.below(2) == 0 { orders.push("regrow {Side.all[rng.below(5)].name}") }
+  if rng.below(9) == 0 { orders.push("spawn {rng.below(20)}") }
+  if rng.below(2) == 0 { orders.push("go") }
+  if rng.below(20) == 0 { "clear" } else { orders.join(", ") }
+}
+
+test "random play ends, fits the screen, and is shown what will happen" (seed: u32) {
+  var rng = random.new(seed), session = Session.new(seed)
+  for _ in 0..20_000 {
+    preview = session.respond("") catch _ { "" }
+    view = sense(session.game)
+    line = if rng.below(9) == 0 { "go" } else { any_line(edit rng, session.game) }
+    reply = session.respond(line) catch refusal { refusal.message }
+    for printed in reply.lines() { expect printed.size < 80 }
+
+    if line == "go" and preview.contains("you'll hold") {
+      expect reply.contains("holds.")
+      if preview.contains("If you hold") {
+        expect preview.words().list().join(" ").contains("leaving {session.game.body.stored()}.")
+      }
+    }
+
+    if line == "go" and preview.contains("WILL be torn") { expect reply.contains("tears off") }
+    if line == "go" and preview.contains("Gull risk: 0%") { expect not reply.contains("GULL") }
+    if session.is_over() { break }
+    expect session.game.tide - view.tide is 0 | 1
+  }
+
+  expect session.is_over()
 }
