@@ -23,3 +23,6 @@ MUSSELS  Beds spread wherever you don't hunt. At 6 (MMMMMM) they choke a place,
          starve out its other prey, and spread twice as fast next door.
 YOUNG    Each food that you spawn settles one young in each place that isn't
          choked, or three on a moon tide, which is every sixth.
+THE MAP  [Brackets] mark where you are. Each place shows its mussels, its other
+         prey, the range of this tide's wave, and the odds that a gull takes
+         hold of you there. ? is whatever your arms can't sense.
