@@ -14,3 +14,17 @@ SPEC.md is a brief, so every number in the game is ours. These readings of it co
 5. Mussels spread wherever I stop hunting, and never where I've just hunted.
 6. I know only what my arms can sense. A side whose arm has no eye is hidden from me.
 7. A line that the game refuses costs me nothing.
+
+## Other rules
+The game's `help` (src/help.txt) gives the costs and yields. These are the rules that it leaves out.
+- A tide runs in this order: crawl, wave, meal, dividing the food, the pool's growth, and then the gull.
+- Food pays for living first, then regrowth in the arms' order, and then spawning. What can't be paid for is skipped, and the preview says so.
+- Spare food fills the prying arms first, and what no arm has room for is wasted. Spending draws on the fullest arm.
+- A plan lasts one tide, and a later order replaces an earlier one of its kind.
+- A grip that equals the wave holds. A starfish that's torn off lands on the floor of that side, and its hunt doesn't count.
+- Any hunt holds that place's mussels back and restarts their growth, even one for other prey or one that finds nothing.
+- A gull holds the two remaining arms nearest its side. Clinging works with odds of 30% plus 2% for each length that wasn't prying, and is otherwise fatal.
+- Hunger shortens the longest arm without scarring it. A starfish with no arms left dies.
+- Young count once they've settled, however the life ends. Their number reflects the whole pool, including the blind sides.
+- The diary notes only what's sensed, until its last page, which shows the whole pool.
+- A seed gives the same pool and weather however it's played. The end of the input is the same as `quit`.
