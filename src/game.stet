@@ -79,11 +79,24 @@ pub fn Game.live(edit self, plan: Plan) -> Report {
       and caught.count <= (old @pool).at(result.place).count(caught.prey)
   }
 
+  // A hunt opens the prey that was asked for, until there's none left or the pull runs out.
+  claim if result.caught is some(caught) and plan.hunt is some(hunt) {
+    caught.prey == hunt.prey
+      and (caught.count == (old @pool).at(result.place).count(hunt.prey)
+        or (caught.count + 1) * hunt.prey.pull > (old @body).size() - result.grip)
+  }
+
+  // A starfish that holds on always gets some food from prey that it was allowed to pry.
+  claim if plan.hunt is some(hunt) and result.washed_to is none {
+    result.meal() > 0 or (old @pool).at(result.place).count(hunt.prey) == 0
+  }
+
   // A bed loses just the mussels that were eaten, and spreads wherever there was no hunt.
   claim every place: Place {
     if place == result.place and result.caught is some(caught) {
       @pool.at(place).mussels
-        == (old @pool).at(place).mussels - if caught.prey == :mussel { caught.count } else { 0 }
+          == (old @pool).at(place).mussels - if caught.prey == :mussel { caught.count } else { 0 }
+        and @pool.at(place).spat == 0
     } else {
       has_spread((old @pool).at(place), @pool.at(place), place.height)
     }

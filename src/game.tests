@@ -36,6 +36,14 @@ test "the same wave leaves a starfish that isn't prying" {
   expect game.live(Plan { destination: c1 }).washed_to is none
 }
 
+test "a hunt that finds nothing still holds the mussels back" {
+  var game = before_wave(0)
+  game.pool.patches[c1.index()].spat = 3
+  report = game.live(Plan { destination: c1, hunt: Hunt { prey: :barnacle, arms: [:a] } })
+  expect report.caught == Catch { prey: :barnacle, count: 0, food: 0 }
+  expect game.pool.at(c1) == Patch { mussels: 4, residents: 0, spat: 0 }
+}
+
 test "spawning pays for each open place, and triple under the moon" {
   var game = before_wave(0)
   game.pool.patches[c1.index()].mussels = 6

@@ -58,6 +58,16 @@ pub fn Pool.hunt(edit self, place: Place, prey: Prey, pull: Size) -> Size {
   claim @at(place).count(prey) == (old self).at(place).count(prey) - result
   claim every other: Place { other == place or @at(other) == (old self).at(other) }
 
+  // It stops only when there are none left, or the pull won't open another.
+  claim @at(place).count(prey) == 0 or (result + 1) * prey.pull > pull
+
+  // The other prey there is left alone.
+  claim every other: Prey {
+    if other != prey and place.height.is_home_to(other) {
+      @at(place).count(other) == (old self).at(place).count(other)
+    }
+  }
+
   edit patch = @patches[place.index()]
   opened = patch.opened_by(prey, pull)
   if prey == :mussel { patch.mussels -= opened } else { patch.residents -= opened }
@@ -68,7 +78,7 @@ pub fn Pool.hunt(edit self, place: Place, prey: Prey, pull: Size) -> Size {
 pub fn Pool.grow(edit self, tide: Size, hunted: Place?) {
   claim every place: Place {
     if hunted == place {
-      @at(place).mussels == (old self).at(place).mussels
+      @at(place).mussels == (old self).at(place).mussels and @at(place).spat == 0
     } else {
       has_spread((old self).at(place), @at(place), place.height)
     }
