@@ -116,6 +116,20 @@ pub fn Body.digest(edit self, meal: Size, prying: [Side], budget: Budget) -> Dig
         <= (old self).arm(side).length + if budget.regrow.has(side) { 1 } else { 0 }
   }
 
+  // Each use gets all that it asks for, out of what the ones before it left.
+  claim result.lived == min(budget.living, (old self).stored() + meal)
+  claim every side: Side {
+    result.grown.has(side)
+      == is_due_to_grow(old @arms, budget.regrow, (old self).stored() + meal - result.lived, side)
+  }
+
+  claim result.spawned == budget.spawn or @stored() == 0
+
+  // The arms that it names are the ones that grew.
+  claim result.went_hungry or every side: Side {
+    @arm(side).length == (old self).arm(side).length + if result.grown.has(side) { 1 } else { 0 }
+  }
+
   stored = @stored()
   lived = min(budget.living, stored + meal)
   grown = regrow(edit @arms, budget.regrow, stored + meal - lived)
@@ -140,6 +154,16 @@ pub fn Body.digest(edit self, meal: Size, prying: [Side], budget: Budget) -> Dig
   Digestion { lived, went_hungry, grown, spawned, wasted }
 }
 
+// The arm was chosen and has room to grow, and the food covers it and every such arm before it.
+pub spec fn is_due_to_grow(arms: Arms, chosen: [Side], food: Int, side: Side) -> Bool {
+  position = Side.all.count(other => Int(other) <= Int(side) and asks_to_grow(arms, chosen, other))
+  asks_to_grow(arms, chosen, side) and 3 * position <= food
+}
+
+spec fn asks_to_grow(arms: Arms, chosen: [Side], side: Side) -> Bool {
+  chosen.has(side) and arms[Int(side)].length < arms[Int(side)].limit
+}
+
 // Adds one length to each chosen arm that the food can pay for, and returns those arms.
 fn regrow(edit arms: Arms, chosen: [Side], food: Size) -> List<Side> {
   claim regrowth_cost * result.size <= food
@@ -147,7 +171,11 @@ fn regrow(edit arms: Arms, chosen: [Side], food: Size) -> List<Side> {
   claim every i in 0..side_count {
     arms[i].food == (old arms)[i].food
       and arms[i].limit == (old arms)[i].limit
-      and arms[i].length <= (old arms)[i].length + if chosen.has(Side.all[i]) { 1 } else { 0 }
+      and arms[i].length == (old arms)[i].length + if result.has(Side.all[i]) { 1 } else { 0 }
+  }
+
+  claim every side: Side {
+    result.has(side) == is_due_to_grow(old arms, chosen, food, side)
   }
 
   var grown = List<Side>()

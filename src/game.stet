@@ -1,6 +1,6 @@
 // One starfish's life, a tide at a time.
 import random { Rng }
-import ./body { Body, Digestion }
+import ./body { Body, Digestion, is_due_to_grow }
 import ./place { Place, Prey, food_in }
 import ./plan { Plan }
 import ./pool { Pool, has_spread }
@@ -100,6 +100,28 @@ pub fn Game.live(edit self, plan: Plan) -> Report {
     } else {
       has_spread((old @pool).at(place), @pool.at(place), place.height)
     }
+  }
+
+  // Food pays for living first, then for regrowth in the arms' order, and then for spawning.
+  spec food = (old @body).stored() + result.meal()
+  spec living = 2
+    + (old @place).steps_to(result.place)
+    + if result.washed_to is none { 0 } else { 3 }
+  claim result.digestion.lived == min(living, food)
+  claim result.digestion.went_hungry == (food < living)
+  claim every side: Side {
+    result.digestion.grown.has(side)
+      == is_due_to_grow(old @body.arms, plan.regrow, food - result.digestion.lived, side)
+  }
+
+  spec spare = food - result.digestion.lived - 3 * result.digestion.grown.size
+  claim result.digestion.spawned
+    == if plan.spawn is :up_to(most) { min(most, spare) } else { spare }
+
+  // Unless it went hungry, the arms that are reported to have grown did, and no other changed.
+  claim result.digestion.went_hungry or every side: Side {
+    @body.arm(side).length
+      == (old @body).arm(side).length + if result.digestion.grown.has(side) { 1 } else { 0 }
   }
 
   // Regrowth is gradual, and scars stay.
