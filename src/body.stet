@@ -130,6 +130,21 @@ pub fn Body.digest(edit self, meal: Size, prying: [Side], budget: Budget) -> Dig
     @arm(side).length == (old self).arm(side).length + if result.grown.has(side) { 1 } else { 0 }
   }
 
+  // Hunger takes one length, from an arm that's as long as any.
+  claim if result.went_hungry { @size() == max((old self).size() - 1, 0) }
+  claim every side: Side {
+    if @arm(side).length < (old self).arm(side).length {
+      every arm in old @arms { arm.length <= (old self).arm(side).length }
+    }
+  }
+
+  // Which arm holds the food matters, since that's what a gull takes with it.
+  claim if @stored() >= (old self).stored() {
+    is_filled_in_order(old @arms, @arms, prying)
+  } else {
+    is_drawn_from_fullest(old @arms, @arms)
+  }
+
   stored = @stored()
   lived = min(budget.living, stored + meal)
   grown = regrow(edit @arms, budget.regrow, stored + meal - lived)
@@ -193,6 +208,11 @@ fn regrow(edit arms: Arms, chosen: [Side], food: Size) -> List<Side> {
 // Fills these arms in turn, and returns the food that didn't fit.
 fn fill(edit arms: Arms, chosen: [Side], food: Size) -> Size {
   claim is_same_shape(arms, old arms) and total_food(arms) + result == total_food(old arms) + food
+  claim every i in 0..side_count {
+    arms[i].food == (old arms)[i].food
+      or (arms[i].food > (old arms)[i].food and chosen.has(Side.all[i]))
+  }
+
   claim result == 0 or every i in 0..side_count {
     not chosen.has(Side.all[i]) or arms[i].food == arms[i].capacity()
   }
@@ -213,9 +233,11 @@ fn fill(edit arms: Arms, chosen: [Side], food: Size) -> Size {
 fn draw(edit arms: Arms, food: Size) {
   proved require food <= total_food(arms)
   claim is_same_shape(arms, old arms) and total_food(arms) == total_food(old arms) - food
+  claim is_drawn_from_fullest(old arms, arms)
 
   for drawn in 0..food {
     invariant is_same_shape(arms, old arms) and total_food(arms) == total_food(old arms) - drawn
+    invariant is_drawn_from_fullest(old arms, arms)
 
     fullest = arms.find_max_by(arm => arm.food) else panic("a body has five arms")
     arms[fullest] = Arm { ..arms[fullest], food: arms[fullest].food - 1 }
@@ -238,5 +260,25 @@ spec fn total_length(arms: Arms) -> Int { arms.sum(arm => arm.length) }
 spec fn is_same_shape(arms: Arms, others: Arms) -> Bool {
   every i in 0..side_count {
     arms[i].length == others[i].length and arms[i].limit == others[i].limit
+  }
+}
+
+// No arm has lost food, and one that didn't pry has gained some only if those that did are full.
+pub spec fn is_filled_in_order(before: Arms, after: Arms, prying: [Side]) -> Bool {
+  are_prying_arms_full = every i in 0..side_count {
+    if prying.has(Side.all[i]) { after[i].food == after[i].capacity() }
+  }
+
+  every i in 0..side_count {
+    after[i].food == before[i].food
+      or (after[i].food > before[i].food and (prying.has(Side.all[i]) or are_prying_arms_full))
+  }
+}
+
+// No arm has gained food, and one that has lost some is now at most one short of the fullest.
+pub spec fn is_drawn_from_fullest(before: Arms, after: Arms) -> Bool {
+  every i in 0..side_count {
+    after[i].food == before[i].food
+      or (after[i].food < before[i].food and every arm in after { arm.food <= after[i].food + 1 })
   }
 }

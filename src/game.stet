@@ -1,6 +1,6 @@
 // One starfish's life, a tide at a time.
 import random { Rng }
-import ./body { Body, Digestion, is_due_to_grow }
+import ./body { Body, Digestion, is_drawn_from_fullest, is_due_to_grow, is_filled_in_order }
 import ./place { Place, Prey, food_in }
 import ./plan { Plan }
 import ./pool { Pool, has_spread }
@@ -118,11 +118,20 @@ pub fn Game.live(edit self, plan: Plan) -> Report {
   claim result.digestion.spawned
     == if plan.spawn is :up_to(most) { min(most, spare) } else { spare }
 
+  // Spare food fills the prying arms first, and spending draws on the fullest.
+  claim if @body.stored() >= (old @body).stored() {
+    is_filled_in_order(old @body.arms, @body.arms, plan.prying())
+  } else {
+    is_drawn_from_fullest(old @body.arms, @body.arms)
+  }
+
   // Unless it went hungry, the arms that are reported to have grown did, and no other changed.
   claim result.digestion.went_hungry or every side: Side {
     @body.arm(side).length
       == (old @body).arm(side).length + if result.digestion.grown.has(side) { 1 } else { 0 }
   }
+
+  claim if result.digestion.went_hungry { @body.size() == max((old @body).size() - 1, 0) }
 
   // Regrowth is gradual, and scars stay.
   claim every side: Side {
