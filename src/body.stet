@@ -84,12 +84,18 @@ pub fn Body.shed(edit self, side: Side) -> Store {
   claim result == (old self).arm(side).food and @stored() == (old self).stored() - result
   claim @arm(side).length == 0 and @arm(side).limit == (old self).arm(side).limit - 1
   claim every other: Side { other == side or @arm(other) == (old self).arm(other) }
+  claim records_shedding(old @ledger, @ledger, result)
 
   arm = @arm(side)
   @arms[Int(side)] = Arm { length: 0, limit: arm.limit - 1, food: 0 }
   @ledger.shed += arm.food
   @length_lost += arm.length
   arm.food
+}
+
+// The ledger has this much more lost to gulls, and is otherwise the same.
+pub spec fn records_shedding(before: Ledger, after: Ledger, food: Int) -> Bool {
+  after.shed == before.shed + food and after == Ledger { ..before, shed: after.shed }
 }
 
 // What's asked of the food in one tide, in the order that it's paid.
@@ -101,7 +107,7 @@ pub data Digestion { lived: Int, went_hungry: Bool, grown: List<Side>, spawned: 
 // Divides a meal and the stored food between living, regrowth and spawning, as far as they go. The
 // rest is stored, first in the arms that pried the meal open. Going hungry withers the longest arm.
 pub fn Body.digest(edit self, meal: Size, prying: [Side], budget: Budget) -> Digestion {
-  claim @ledger.eaten == old @ledger.eaten + meal
+  claim records_tide(old @ledger, @ledger, meal, result)
   claim (old self).stored() + meal
     == @stored() + result.lived + regrowth_cost * result.grown.size + result.spawned + result.wasted
 
@@ -167,6 +173,16 @@ pub fn Body.digest(edit self, meal: Size, prying: [Side], budget: Budget) -> Dig
   @ledger.spawned += spawned
   @ledger.wasted += wasted
   Digestion { lived, went_hungry, grown, spawned, wasted }
+}
+
+// The ledger has gained exactly this meal and these uses.
+pub spec fn records_tide(before: Ledger, after: Ledger, meal: Int, uses: Digestion) -> Bool {
+  after.eaten == before.eaten + meal
+    and after.lived == before.lived + uses.lived
+    and after.regrown == before.regrown + 3 * uses.grown.size
+    and after.spawned == before.spawned + uses.spawned
+    and after.wasted == before.wasted + uses.wasted
+    and after.shed == before.shed
 }
 
 // The arm was chosen and has room to grow, and the food covers it and every such arm before it.

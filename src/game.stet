@@ -1,6 +1,9 @@
 // One starfish's life, a tide at a time.
 import random { Rng }
-import ./body { Body, Digestion, is_drawn_from_fullest, is_due_to_grow, is_filled_in_order }
+import ./body {
+  Body, Digestion, Ledger, is_drawn_from_fullest, is_due_to_grow, is_filled_in_order,
+  records_shedding, records_tide,
+}
 import ./place { Place, Prey, food_in }
 import ./plan { Plan }
 import ./pool { Pool, has_spread }
@@ -31,6 +34,8 @@ pub type Game {
 }
 
 pub fn Game.new(seed: Int) -> Game {
+  claim result.body.ledger == Ledger { eaten: 15 }
+
   var rng = random.new(seed)
   pool = Pool.new(edit rng)
   weather = Weather.draw(edit rng, season_of(1))
@@ -71,8 +76,10 @@ pub fn Game.live(edit self, plan: Plan) -> Report {
     and @place == (result.washed_to else result.place)
   claim (result.caught is not none) == (plan.hunt is not none and result.washed_to is none)
 
-  // The body gets only what was caught, which was really there, and within the prying arms' pull.
-  claim @body.ledger.eaten == old @body.ledger.eaten + result.meal()
+  // The ledger gains just what's reported, so the body gets only what was caught.
+  claim records_tide(old @body.ledger, @body.ledger, result.meal(), result.digestion)
+
+  // The catch was really there, and within the prying arms' pull.
   claim if result.caught is some(caught) {
     caught.food == caught.count * food_in(caught.prey, result.place.height)
       and caught.count * caught.prey.pull <= (old @body).size() - result.grip
@@ -117,6 +124,9 @@ pub fn Game.live(edit self, plan: Plan) -> Report {
   spec spare = food - result.digestion.lived - 3 * result.digestion.grown.size
   claim result.digestion.spawned
     == if plan.spawn is :up_to(most) { min(most, spare) } else { spare }
+
+  // Food is wasted only once every arm is full.
+  claim result.digestion.wasted == max(spare - result.digestion.spawned - @body.capacity(), 0)
 
   // Spare food fills the prying arms first, and spending draws on the fullest.
   claim if @body.stored() >= (old @body).stored() {
@@ -202,6 +212,7 @@ pub fn Game.shed(edit self, side: Side) -> Int {
   claim @body.stored() == (old @body).stored() - result
   claim @body.arm(side).length == 0 and @body.arm(side).limit == (old @body).arm(side).limit - 1
   claim every other: Side { other == side or @body.arm(other) == (old @body).arm(other) }
+  claim records_shedding(old @body.ledger, @body.ledger, result)
 
   // Shedding always gets the starfish away from the gull.
   claim @phase is not :seized(_) and @phase != :over(:eaten)
