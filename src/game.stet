@@ -4,7 +4,7 @@ import ./body {
   Body, Digestion, Ledger, is_drawn_from_fullest, is_due_to_grow, is_filled_in_order,
   records_shedding, records_tide,
 }
-import ./place { Place, Prey, food_in }
+import ./place { Place, Prey, food_in, places }
 import ./plan { Plan }
 import ./pool { Pool, has_spread }
 import ./side { Side }
@@ -32,6 +32,8 @@ pub type Game {
   pub readonly hungry_tides: Int = 0,
   rng: Rng,
 }
+  // Young never come free: one food settles at most three in each of the fifteen places.
+  claim 0 <= @young <= 3 * 15 * @body.ledger.spawned
 
 pub fn Game.new(seed: Int) -> Game {
   claim result.body.ledger == Ledger { eaten: 15 }
@@ -100,9 +102,8 @@ pub fn Game.live(edit self, plan: Plan) -> Report {
 
   // A bed loses just the mussels that were eaten, and spreads wherever there was no hunt.
   claim every place: Place {
-    if place == result.place and result.caught is some(caught) {
-      @pool.at(place).mussels
-          == (old @pool).at(place).mussels - if caught.prey == :mussel { caught.count } else { 0 }
+    if place == result.place and result.caught is not none {
+      @pool.at(place).mussels == bed_after_meal(old @pool, result.place, result.caught, place)
         and @pool.at(place).spat == 0
     } else {
       has_spread((old @pool).at(place), @pool.at(place), place.height)
@@ -149,6 +150,13 @@ pub fn Game.live(edit self, plan: Plan) -> Report {
       and @body.arm(side).limit == (old @body).arm(side).limit
   }
 
+  // Each food that's spawned settles one young in each open place, or three on every sixth tide.
+  claim result.young
+    == result.digestion.spawned * places_open_after_meal(old @pool, result.place, result.caught)
+      * if old @tide % 6 == 0 { 3 } else { 1 }
+
+  claim @young == old @young + result.young
+
   place = plan.place_from(@place)
   prying = plan.prying()
   wave = @weather.wave_at(place)
@@ -164,6 +172,12 @@ pub fn Game.live(edit self, plan: Plan) -> Report {
   var budget = plan.budget(@place, @body.stored() + meal)
   if not holds { budget.living += bruising_cost }
   digestion = @body.digest(meal, prying, budget)
+
+  prove @pool.open_places() == places_open_after_meal(old @pool, place, caught) by {
+    prove every other: Place {
+      @pool.at(other).mussels == bed_after_meal(old @pool, place, caught, other)
+    }
+  }
 
   young = young_from(digestion.spawned, @pool.open_places(), @tide)
   washed_to: Place? = if holds { none } else { Place { side: place.side, height: :floor } }
@@ -184,6 +198,20 @@ spec fn length_left_on_rock(body: Body, plan: Plan) -> Int {
   Side.all.sum(side => {
     if plan.hunt is some(hunt) and hunt.arms.has(side) { 0 } else { body.arm(side).length }
   })
+}
+
+spec fn bed_after_meal(before: Pool, hunted: Place, caught: Catch?, place: Place) -> Int {
+  eaten = if place == hunted and caught is some(meal) and meal.prey == :mussel {
+    meal.count
+  } else {
+    0
+  }
+
+  before.at(place).mussels - eaten
+}
+
+spec fn places_open_after_meal(before: Pool, hunted: Place, caught: Catch?) -> Int {
+  places.count(place => bed_after_meal(before, hunted, caught, place) < 6)
 }
 
 fn hunt_at(edit pool: Pool, place: Place, prey: Prey, pull: Size) -> Catch {

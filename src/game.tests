@@ -53,6 +53,16 @@ test "spawning pays for each open place, and triple under the moon" {
   expect moonlit.young == 13 * 14 * 3 and moonlit.body.stored() == 0
 }
 
+test "young settle after the meal, and before the beds grow" {
+  var thinned = before_wave(0), choking = before_wave(0)
+  thinned.pool.patches[c1.index()].mussels = 6
+  expect thinned.live(Plan { ..pry_on_rim, spawn: :up_to(1) }).young == 15
+
+  choking.pool.patches[c1.index()] = Patch { mussels: 5, residents: 0, spat: 3 }
+  expect choking.live(Plan { spawn: :up_to(1) }).young == 15
+  expect choking.live(Plan { spawn: :up_to(1) }).young == 14 and choking.young == 29
+}
+
 test "three hungry tides in a row end a life, and a meal starts the count again" {
   var game = before_wave(0)
   _ = game.live(Plan { destination: c3, spawn: :all })

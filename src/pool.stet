@@ -48,7 +48,12 @@ pub fn Pool.new(edit rng: Rng) -> Pool {
 
 pub fn Pool.at(self, place: Place) -> Patch { @patches[place.index()] }
 pub fn Pool.mussels(self) -> Int { @patches.sum(patch => patch.mussels) }
-pub fn Pool.open_places(self) -> Size { @patches.count(patch => not patch.is_choked()) }
+
+pub fn Pool.open_places(self) -> Size {
+  claim result == places.count(place => @at(place).mussels < 6)
+
+  @patches.count(patch => not patch.is_choked())
+}
 
 // Removes as many of the prey as this pull can open, and returns how many that was.
 pub fn Pool.hunt(edit self, place: Place, prey: Prey, pull: Size) -> Size {
