@@ -35,8 +35,25 @@ pub type Game {
   // Young never come free: one food settles at most three in each of the fifteen places.
   claim 0 <= @young <= 3 * 15 * @body.ledger.spawned
 
+  // A dead starfish never plays on, a life never ends for a reason that isn't so, and a gull can
+  // always be bought off with an arm.
+  claim match @phase {
+    :planning | :over(:eaten) => can_live(@body, @hungry_tides)
+    :seized(seizure) => can_live(@body, @hungry_tides)
+      and not seizure.arms.is_empty()
+      and every side in seizure.arms { @body.arm(side).length > 0 }
+    :over(:survived) => can_live(@body, @hungry_tides) and @tide == 36
+    :over(:starved) => @hungry_tides == 3
+    :over(:armless) => @body.size() == 0
+  }
+
+spec fn can_live(body: Body, hungry_tides: Int) -> Bool {
+  body.size() > 0 and 0 <= hungry_tides < 3
+}
+
 pub fn Game.new(seed: Int) -> Game {
   claim result.body.ledger == Ledger { eaten: 15 }
+  claim result.phase is :planning and result.tide == 1 and result.hungry_tides == 0
 
   var rng = random.new(seed)
   pool = Pool.new(edit rng)
@@ -157,6 +174,14 @@ pub fn Game.live(edit self, plan: Plan) -> Report {
 
   claim @young == old @young + result.young
 
+  // Only hungry tides in a row count. The tide ends, unless a gull strikes a living starfish.
+  claim @hungry_tides == if food < living { old @hungry_tides + 1 } else { 0 }
+  claim if can_live(@body, @hungry_tides) and (old @weather).strike_at(@place) is not none {
+    @phase is :seized(_) and @tide == old @tide
+  } else {
+    has_ended_tide(old self, self)
+  }
+
   place = plan.place_from(@place)
   prying = plan.prying()
   wave = @weather.wave_at(place)
@@ -185,12 +210,13 @@ pub fn Game.live(edit self, plan: Plan) -> Report {
   @hungry_tides = if digestion.went_hungry { @hungry_tides + 1 } else { 0 }
   @place = washed_to else place
   @pool.grow(@tide, if caught is none { none } else { place })
-  if @death() is none and @weather.strike_at(@place) is some(gull) {
-    @phase = :seized(seize(@body, gull, prying))
+  @phase = if death(@body, @hungry_tides) is none and @weather.strike_at(@place) is some(gull) {
+    :seized(seize(@body, gull, prying))
   } else {
-    @end_tide()
+    phase_after(@tide, @body, @hungry_tides)
   }
 
+  @start_tide_if_due()
   Report { place, wave, grip, washed_to, caught, digestion, young }
 }
 
@@ -244,37 +270,57 @@ pub fn Game.shed(edit self, side: Side) -> Int {
 
   // Shedding always gets the starfish away from the gull.
   claim @phase is not :seized(_) and @phase != :over(:eaten)
+  claim has_ended_tide(old self, self)
 
   food = @body.shed(side)
-  @end_tide()
+  @phase = phase_after(@tide, @body, @hungry_tides)
+  @start_tide_if_due()
   food
 }
 
 // Stakes the whole animal on its grip, and returns whether the gull gave up.
 pub fn Game.cling(edit self) -> Bool {
   claim @body == old @body
+  claim if result {
+    has_ended_tide(old self, self)
+  } else {
+    @phase == :over(:eaten) and @tide == old @tide
+  }
 
   :seized(seizure) = @phase else panic("only a seized starfish clings")
   escapes = @weather.cling_roll < seizure.cling_odds
-  if escapes { @end_tide() } else { @phase = :over(:eaten) }
+  @phase = if escapes { phase_after(@tide, @body, @hungry_tides) } else { :over(:eaten) }
+  @start_tide_if_due()
   escapes
 }
 
-fn Game.death(self) -> Ending? {
-  if @body.size() == 0 { :armless } else if @hungry_tides >= fatal_hunger { :starved } else { none }
+fn death(body: Body, hungry_tides: Int) -> Ending? {
+  if body.size() == 0 { :armless } else if hungry_tides >= fatal_hunger { :starved } else { none }
 }
 
-fn Game.ending(self) -> Ending? {
-  @death() else if @tide == last_tide { :survived } else { none }
+// Returns what follows this tide, once no gull has hold of the starfish.
+fn phase_after(tide: Tide, body: Body, hungry_tides: Int) -> Phase {
+  if death(body, hungry_tides) is some(ending) { return :over(ending) }
+  if tide == last_tide { :over(:survived) } else { :planning }
 }
 
-fn Game.end_tide(edit self) {
-  if @ending() is some(ending) {
-    @phase = :over(ending)
-    return
-  }
-
-  @phase = :planning
+fn Game.start_tide_if_due(edit self) {
+  if @phase is not :planning { return }
   @tide += 1
   @weather = Weather.draw(edit @rng, season_of(@tide))
+}
+
+// The tide is over. The next has begun, unless the life has ended, for the first reason that fits.
+spec fn has_ended_tide(before: Game, after: Game) -> Bool {
+  phase: Phase = if after.body.size() == 0 {
+    :over(:armless)
+  } else if after.hungry_tides == 3 {
+    :over(:starved)
+  } else if before.tide == 36 {
+    :over(:survived)
+  } else {
+    :planning
+  }
+
+  after.phase == phase and after.tide == before.tide + if phase is :planning { 1 } else { 0 }
 }

@@ -118,3 +118,23 @@ test "a gull passes over missing arms, and shedding the last one ends a life" {
   _ = game.shed(:e)
   expect game.phase == :over(:armless)
 }
+
+test "starving on the last tide isn't surviving, and no gull comes for the dead" {
+  var game = before_wave(0)
+  _ = game.live(Plan { spawn: :all })
+  game = Game {
+    ..game,
+    tide: 36,
+    hungry_tides: 2,
+    weather: Weather { ..game.weather, gull: :c, strike_roll: 0 },
+  }
+
+  _ = game.live(Plan {})
+  expect game.phase == :over(:starved)
+}
+
+test "escaping a gull on the last tide is surviving" {
+  var game = Game { ..seized_game(0), tide: 36 }
+  if each(true, false) { _ = game.shed(:a) } else { _ = game.cling() }
+  expect game.phase == :over(:survived) and game.tide == 36
+}
