@@ -112,6 +112,7 @@ pub fn Body.digest(edit self, meal: Size, prying: [Side], budget: Budget) -> Dig
     == @stored() + result.lived + regrowth_cost * result.grown.size + result.spawned + result.wasted
 
   claim 0 <= result.lived <= budget.living and 0 <= result.spawned <= budget.spawn
+  claim @stored() <= @capacity()
   claim result.wasted == 0 or (result.wasted > 0 and @stored() == @capacity())
   claim result.went_hungry == ((old self).stored() + meal < budget.living)
   claim @size() <= (old self).size() + result.grown.size
@@ -162,7 +163,7 @@ pub fn Body.digest(edit self, meal: Size, prying: [Side], budget: Budget) -> Dig
   if kept < stored {
     draw(edit @arms, stored - kept)
   } else {
-    wasted = fill(edit @arms, Side.all, fill(edit @arms, prying, kept - stored))
+    wasted = store(edit @arms, prying, kept - stored)
   }
 
   went_hungry = lived < budget.living
@@ -219,6 +220,15 @@ fn regrow(edit arms: Arms, chosen: [Side], food: Size) -> List<Side> {
   }
 
   grown
+}
+
+// Fills the prying arms and then the others, and returns the food that didn't fit.
+fn store(edit arms: Arms, prying: [Side], food: Size) -> Size {
+  claim is_same_shape(arms, old arms) and total_food(arms) + result == total_food(old arms) + food
+  claim result == 0 or every i in 0..side_count { arms[i].food == arms[i].capacity() }
+  claim is_filled_in_order(old arms, arms, prying)
+
+  fill(edit arms, Side.all, fill(edit arms, prying, food))
 }
 
 // Fills these arms in turn, and returns the food that didn't fit.

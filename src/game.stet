@@ -182,10 +182,18 @@ pub fn Game.live(edit self, plan: Plan) -> Report {
     has_ended_tide(old self, self)
   }
 
+  // The gull takes hold of the arms nearest its side, and only those on the rock help to cling.
+  claim if @phase is :seized(seizure) {
+    old @weather.gull is some(gull)
+      and are_nearest_arms(@body, gull, seizure.arms)
+      and seizure.cling_odds == 30 + 2 * length_left_on_rock(@body, plan)
+  }
+
   place = plan.place_from(@place)
   prying = plan.prying()
   wave = @weather.wave_at(place)
   grip = @body.grip(prying)
+  proof grip_is_length_left_on_rock(@body, plan)
   holds = wave <= grip
   caught = if holds and plan.hunt is some(hunt) {
     hunt_at(edit @pool, place, hunt.prey, @body.pull(prying))
@@ -210,6 +218,7 @@ pub fn Game.live(edit self, plan: Plan) -> Report {
   @hungry_tides = if digestion.went_hungry { @hungry_tides + 1 } else { 0 }
   @place = washed_to else place
   @pool.grow(@tide, if caught is none { none } else { place })
+  proof grip_is_length_left_on_rock(@body, plan)
   @phase = if death(@body, @hungry_tides) is none and @weather.strike_at(@place) is some(gull) {
     :seized(seize(@body, gull, prying))
   } else {
@@ -224,6 +233,10 @@ spec fn length_left_on_rock(body: Body, plan: Plan) -> Int {
   Side.all.sum(side => {
     if plan.hunt is some(hunt) and hunt.arms.has(side) { 0 } else { body.arm(side).length }
   })
+}
+
+proof fn grip_is_length_left_on_rock(body: Body, plan: Plan) {
+  claim body.grip(plan.prying()) == length_left_on_rock(body, plan)
 }
 
 spec fn bed_after_meal(before: Pool, hunted: Place, caught: Catch?, place: Place) -> Int {
@@ -252,10 +265,23 @@ fn young_from(spawned: Int, open_places: Int, tide: Tide) -> Int {
 
 // A gull goes for the two arms nearest to where it landed.
 fn seize(body: Body, gull: Side, prying: [Side]) -> Seizure {
+  claim are_nearest_arms(body, gull, result.arms)
+  claim result.cling_odds == 30 + 2 * body.grip(prying)
+
   var arms = Side.all.filter(side => body.arm(side).length > 0)
   arms.sort_by(side => side.distance(gull))
   arms.truncate(2)
   Seizure { arms, cling_odds: 30 + 2 * body.grip(prying) }
+}
+
+// These are two of the remaining arms, or the only one, and no other is nearer to the gull.
+spec fn are_nearest_arms(body: Body, gull: Side, held: [Side]) -> Bool {
+  remaining = Side.all.count(side => body.arm(side).length > 0)
+  held.size == min(remaining, 2) and (held.size < 2 or held[0] != held[1]) and every side in held {
+    body.arm(side).length > 0 and every other: Side {
+      held.has(other) or body.arm(other).length == 0 or side.distance(gull) <= other.distance(gull)
+    }
+  }
 }
 
 // Surrenders an arm to the gull, and returns the food that went with it.
@@ -271,6 +297,7 @@ pub fn Game.shed(edit self, side: Side) -> Int {
   // Shedding always gets the starfish away from the gull.
   claim @phase is not :seized(_) and @phase != :over(:eaten)
   claim has_ended_tide(old self, self)
+  claim leaves_the_rest_alone(old self, self)
 
   food = @body.shed(side)
   @phase = phase_after(@tide, @body, @hungry_tides)
@@ -280,7 +307,8 @@ pub fn Game.shed(edit self, side: Side) -> Int {
 
 // Stakes the whole animal on its grip, and returns whether the gull gave up.
 pub fn Game.cling(edit self) -> Bool {
-  claim @body == old @body
+  claim @body == old @body and leaves_the_rest_alone(old self, self)
+  claim if old @phase is :seized(held) { result == (old @weather.cling_roll < held.cling_odds) }
   claim if result {
     has_ended_tide(old self, self)
   } else {
@@ -294,6 +322,13 @@ pub fn Game.cling(edit self) -> Bool {
   escapes
 }
 
+// Answering a gull may change only the body and the passing of time. That leaves the young, the
+// hungry tides, the place and the pool, and any field that's added later.
+spec fn leaves_the_rest_alone(before: Game, after: Game) -> Bool {
+  Game { body, phase, tide, weather, rng, .. } = after
+  identical(after, Game { ..before, body, phase, tide, weather, rng })
+}
+
 fn death(body: Body, hungry_tides: Int) -> Ending? {
   if body.size() == 0 { :armless } else if hungry_tides >= fatal_hunger { :starved } else { none }
 }
@@ -305,6 +340,9 @@ fn phase_after(tide: Tide, body: Body, hungry_tides: Int) -> Phase {
 }
 
 fn Game.start_tide_if_due(edit self) {
+  claim identical(self, Game { ..old self, tide: @tide, weather: @weather, rng: @rng })
+  claim @tide == old @tide + if @phase is :planning { 1 } else { 0 }
+
   if @phase is not :planning { return }
   @tide += 1
   @weather = Weather.draw(edit @rng, season_of(@tide))

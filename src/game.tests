@@ -138,3 +138,19 @@ test "escaping a gull on the last tide is surviving" {
   if each(true, false) { _ = game.shed(:a) } else { _ = game.cling() }
   expect game.phase == :over(:survived) and game.tide == 36
 }
+
+test "answering a gull leaves the young, the hunger, the place and the pool alone" {
+  seized = Game { ..seized_game(0), young: 45, hungry_tides: 2 }
+  var game = copy seized
+  if each(true, false) { _ = game.shed(:a) } else { _ = game.cling() }
+  expect game.phase is :planning and game.young == 45 and game.hungry_tides == 2
+  expect game.place == c1 and game.pool == seized.pool
+}
+
+test "a length that has just regrown helps against the gull, though not against the wave" {
+  var game = before_wave(0)
+  _ = game.body.shed(:a)
+  game.weather.gull = :c
+  expect game.live(Plan { regrow: [:a] }).grip == 20
+  expect game.phase == :seized(Seizure { arms: [:c, :b], cling_odds: 30 + 2 * 21 })
+}

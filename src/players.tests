@@ -11,19 +11,23 @@ data Player {
   regrows: Bool = true,
   waits_for_moon: Bool = true,
   eats_mussels: Bool = true,
+  clings: Bool = false,
 }
 
 // Plays a whole year, and returns how it ended.
 fn Player.play(self, seed: Int) -> Game {
   var game = Game.new(seed)
-  loop {
-    match game.phase {
-      :planning => _ = game.live(@choose(sense(game)))
-      :seized(seizure) => {
-        _ = game.shed(seizure.arms.min_by(side => game.body.arm(side).length) else panic("no arm"))
-      }
-      :over(_) => return game
-    }
+  while game.phase is :planning { @play_tide(edit game) }
+  game
+}
+
+fn Player.play_tide(self, edit game: Game) {
+  _ = game.live(@choose(sense(game)))
+  :seized(seizure) = game.phase else return
+  if @clings {
+    _ = game.cling()
+  } else {
+    _ = game.shed(seizure.arms.min_by(side => game.body.arm(side).length) else panic("no arm"))
   }
 }
 
@@ -101,4 +105,13 @@ test "each kind of care pays for itself" {
   )
 
   expect average_young(careless.games()) < average_young(Player {}.games()) * 9 / 10
+}
+
+test "a seed brings the same weather however it's played" (seed: u32, other: Player) {
+  var game = Game.new(seed), other_game = Game.new(seed)
+  while game.phase is :planning and other_game.phase is :planning {
+    expect game.tide == other_game.tide and game.weather == other_game.weather
+    Player {}.play_tide(edit game)
+    other.play_tide(edit other_game)
+  }
 }
