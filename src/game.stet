@@ -26,10 +26,10 @@ pub type Game {
   pub readonly tide: Tide = 1,
   pub readonly body: Body,
   pub readonly place: Place,
-  pub readonly pool: Pool,
-  pub readonly weather: Weather,
   pub readonly young: Int = 0,
   pub readonly hungry_tides: Int = 0,
+  pool: Pool,
+  weather: Weather,
   rng: Rng,
 }
   // Young never come free: one food settles at most three in each of the fifteen places.
@@ -66,6 +66,10 @@ pub fn Game.new(seed: Int) -> Game {
     rng,
   }
 }
+
+// These two include what the starfish can't sense, so claims in main.stet limit who calls them.
+pub fn Game.whole_pool(self) -> Pool { @pool }
+pub fn Game.whole_weather(self) -> Weather { @weather }
 
 pub data Catch { prey: Prey, count: Size, food: Size }
 

@@ -3,7 +3,14 @@
 // Plays one starfish's year, a line at a time.
 import cli
 import io
+import ./game { Game }
+import ./senses { sense }
 import ./session { Session }
+
+// The pool and the weather reach the player only through the starfish's senses and what happens to
+// it, until the diary's last page shows the whole pool.
+claim never uses Game.whole_pool except [sense, Session.last_page]
+claim never uses Game.whole_weather except [sense]
 
 // Live a year as a tide pool starfish.
 data Options {

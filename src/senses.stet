@@ -23,22 +23,41 @@ pub data View {
 pub fn sense(game: Game) -> View {
   claim every place: Place {
     result.at(place)
-      == if place == game.place or sees(game, place.side) { game.pool.at(place) } else { none }
+      == if place == game.place or sees(game, place.side) {
+        game.whole_pool().at(place)
+      } else {
+        none
+      }
   }
 
-  claim result.swell == if sees(game, game.weather.swell.from) { game.weather.swell } else { none }
+  claim result.swell
+    == if sees(game, game.whole_weather().swell.from) { game.whole_weather().swell } else { none }
   claim every side: Side {
-    (result.gull == side) == (game.weather.gull == side and sees(game, side))
+    (result.gull == side) == (game.whole_weather().gull == side and sees(game, side))
   }
 
+  // The rest is what the starfish knows of itself.
+  claim result == View {
+    tide: game.tide,
+    body: game.body,
+    place: game.place,
+    young: game.young,
+    hungry_tides: game.hungry_tides,
+    patches: result.patches,
+    swell: result.swell,
+    gull: result.gull,
+  }
+
+  pool = game.whole_pool()
+  weather = game.whole_weather()
   var patches: [Patch?; place_count] = [none; place_count]
   for place in places {
     if place == game.place or game.body.arm(place.side).has_eye() {
-      patches[place.index()] = game.pool.at(place)
+      patches[place.index()] = pool.at(place)
     }
   }
 
-  swell = game.weather.swell
+  swell = weather.swell
   View {
     tide: game.tide,
     body: game.body,
@@ -47,11 +66,7 @@ pub fn sense(game: Game) -> View {
     hungry_tides: game.hungry_tides,
     patches,
     swell: if game.body.arm(swell.from).has_eye() { swell } else { none },
-    gull: if game.weather.gull is some(side) and game.body.arm(side).has_eye() {
-      side
-    } else {
-      none
-    },
+    gull: if weather.gull is some(side) and game.body.arm(side).has_eye() { side } else { none },
   }
 }
 

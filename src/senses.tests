@@ -21,10 +21,10 @@ fn without_arm_c(first_seed: Int) -> Game {
 test "a whole starfish senses everything but the surge" (seed: u32) {
   game = Game.new(seed)
   view = sense(game)
-  force = game.weather.swell.force_at(b1)
-  expect places.all(place => view.at(place) == game.pool.at(place))
+  force = game.whole_weather().swell.force_at(b1)
+  expect places.all(place => view.at(place) == game.whole_pool().at(place))
   expect view.wave_at(b1) == Range { least: force, most: force + 3 }
-  expect view.gull == game.weather.gull and view.gull_odds_at(b1) is not none
+  expect view.gull == game.whole_weather().gull and view.gull_odds_at(b1) is not none
 }
 
 test "a shed arm's side goes dark, apart from the place underfoot" {
@@ -36,9 +36,9 @@ test "a half-blind forecast is vaguer, but never wrong" (seed: u32, place: Place
   game = without_arm_c(seed)
   view = sense(game)
   range = view.wave_at(place)
-  expect (view.swell is none) == (game.weather.swell.from == :c)
-  expect range.least <= game.weather.wave_at(place) <= range.most
+  expect (view.swell is none) == (game.whole_weather().swell.from == :c)
+  expect range.least <= game.whole_weather().wave_at(place) <= range.most
   if view.gull_odds_at(place) is some(odds) {
-    expect odds == (game.weather.gull.map(gull => Int(strike_odds(gull, place))) else 0)
+    expect odds == (game.whole_weather().gull.map(gull => Int(strike_odds(gull, place))) else 0)
   }
 }

@@ -36,6 +36,12 @@ pub fn Session.respond(edit self, line: Str) -> Text {
   // A line that's refused changes nothing, even if it began with orders that were good.
   claim if fails { identical(self, old self) }
 
+  // No move is tried on a copy of the game, which would find out what can't be sensed.
+  claim Game.live.calls.size + Game.shed.calls.size + Game.cling.calls.size <= 1
+  claim every Game.live(moved, _) returned _ { identical(moved, @game) }
+  claim every Game.shed(moved, _) returned _ { identical(moved, @game) }
+  claim every Game.cling(moved) returned _ { identical(moved, @game) }
+
   parsed = command.parse(line) catch mistake { fail Refusal { message: mistake.message } }
   reply = match parsed {
     :plan(orders, then_go) => @follow(orders, then_go)
@@ -112,7 +118,9 @@ fn Session.carry_on(edit self, tide: Tide) -> Text {
 }
 
 fn Session.last_page(edit self, farewell: Str) -> Text {
-  @diary.close("The last page, at tide {@game.tide}.", @game.body, @game.pool)
+  proved require @is_over()  // This page shows the blind sides too.
+
+  @diary.close("The last page, at tide {@game.tide}.", @game.body, @game.whole_pool())
   "{@diary.text}\n{farewell} Young settled: {@game.young.with_commas()}.\n"
 }
 
