@@ -45,6 +45,8 @@ pub type Flaw =
 // Finds what's wrong with a plan. It isn't given the pool or the weather, so that a refusal can't
 // give away what the starfish doesn't sense.
 pub fn Plan.flaw(self, body: Body, start: Place) -> Flaw? {
+  claim (result is none) == @is_possible(body, start)
+
   place = @place_from(start)
   range = crawling_range(body)
   if start.steps_to(place) > range { return :too_far(place, range) }
@@ -61,4 +63,21 @@ pub fn Plan.flaw(self, body: Body, start: Place) -> Flaw? {
 
   side = try @regrow.first_where(side => not body.arm(side).can_grow())
   :fully_grown(side)
+}
+
+// The place is within reach, the arms are there and can open prey that lives there, and only arms
+// that are short of their limits are to regrow.
+pub spec fn Plan.is_possible(self, body: Body, start: Place) -> Bool {
+  place = @destination else start
+  can_hunt = if @hunt is some(hunt) {
+    place.height.is_home_to(hunt.prey)
+      and body.pull(hunt.arms) >= hunt.prey.pull
+      and every side in hunt.arms { body.arm(side).length > 0 }
+  } else {
+    true
+  }
+
+  start.steps_to(place) <= (if body.size() >= 22 { 2 } else { 1 })
+    and can_hunt
+    and every side in @regrow { body.arm(side).length < body.arm(side).limit }
 }

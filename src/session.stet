@@ -1,5 +1,5 @@
 // A conversation with the player: each line of theirs gets a reply, with no ports used.
-import ./command { Order }
+import ./command { Command, Order }
 import ./diary { Diary }
 import ./drawing
 import ./game { Ending, Game }
@@ -36,6 +36,27 @@ pub fn Session.respond(edit self, line: Str) -> Text {
   // A line that's refused changes nothing, even if it began with orders that were good.
   claim if fails { identical(self, old self) }
 
+  // A line that's understood is refused only if the rules forbid it. It makes the move that it
+  // names, and a line that names none leaves the game alone.
+  claim if command.parse(line) returns asked { succeeds == is_allowed(old self, asked) }
+  claim if succeeds and command.parse(line) returns asked {
+    match asked {
+      :plan(orders, true) => Game.live(plan: command.revise(old @plan, orders)) returned _
+        and @plan == Plan {}
+      :plan(orders, false) =>
+        identical(self, Session { ..old self, plan: command.revise(old @plan, orders) })
+      :shed(side) => Game.shed(side: side) returned _
+      :cling => Game.cling returned _
+      :look | :diary | :help => identical(self, old self)
+      :quit => identical(@game, old @game)
+    } and @has_quit == (old @has_quit or asked is :quit)
+  }
+
+  // Nothing changes the game before the move does.
+  claim before Game.live(start, _) { identical(start, old @game) }
+  claim before Game.shed(start, _) { identical(start, old @game) }
+  claim before Game.cling(start) { identical(start, old @game) }
+
   // No move is tried on a copy of the game, which would find out what can't be sensed.
   claim Game.live.calls.size + Game.shed.calls.size + Game.cling.calls.size <= 1
   claim every Game.live(moved, _) returned _ { identical(moved, @game) }
@@ -57,6 +78,17 @@ pub fn Session.respond(edit self, line: Str) -> Text {
   }
 
   drawing.wrap(reply)
+}
+
+spec fn is_allowed(session: Session, asked: Command) -> Bool {
+  game = session.game
+  match asked {
+    :plan(orders, _) => game.phase is :planning
+      and command.revise(session.plan, orders).is_possible(game.body, game.place)
+    :shed(side) => game.phase is :seized(seizure) and seizure.arms.has(side)
+    :cling => game.phase is :seized(_)
+    :look | :diary | :help | :quit => true
+  }
 }
 
 fn Session.follow(edit self, orders: [Order], then_go: Bool) -> Text {
