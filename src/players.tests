@@ -6,7 +6,7 @@ import ./senses { View, sense }
 import ./side { Side }
 import ./weather { last_tide, tides_to_moon }
 
-data Player {
+pub data Player {
   minds_gulls: Bool = true,
   regrows: Bool = true,
   waits_for_moon: Bool = true,
@@ -31,7 +31,7 @@ fn Player.play_tide(self, edit game: Game) {
   }
 }
 
-fn Player.choose(self, view: View) -> Plan {
+pub fn Player.choose(self, view: View) -> Plan {
   var plans = List<Plan>()
   arms = Side.all.filter(side => view.body.arm(side).length > 0)
   for destination in places {

@@ -1,0 +1,193 @@
+// Plays whole lives a line at a time, and checks the printed words, where the claims stop.
+import random { Rng }
+import ./game { Ending, Game }
+import ./place { Place, places }
+import ./plan { Hunt, Plan }
+import ./players { Player }
+import ./senses { sense }
+import ./session { Session }
+import ./side { Side }
+
+// One move, with what the player could read after it, and how things really stood.
+data Turn { tide: Int, reply: Text, diary: Text, game: Game }
+
+// Makes the same moves in a session and in a bare game, until the life ends.
+fn play_life(seed: Int) -> List<Turn> {
+  var rng = random.new(seed), session = Session.new(seed), game = Game.new(seed)
+  var turns = List<Turn>()
+  lapse_odds = rng.below(50)
+  while game.phase is not :over(_) {
+    tide = game.tide
+    reply = session.respond(make_move(edit game, edit rng, lapse_odds))
+    turns.push(Turn { tide, reply, diary: session.respond("diary"), game })
+  }
+
+  expect session.is_over()
+  turns
+}
+
+// Makes a careful move or a rash one, and returns the line that asks for it.
+fn make_move(edit game: Game, edit rng: Rng, lapse_odds: Int) -> Text {
+  lapses = rng.below(100) < lapse_odds
+  if game.phase is :seized(seizure) {
+    if lapses {
+      _ = game.cling()
+      return "cling"
+    }
+
+    side = seizure.arms[rng.below(seizure.arms.size)]
+    _ = game.shed(side)
+    return "shed {side.name}"
+  }
+
+  plan = if lapses { rash_plan(game, edit rng) } else { Player {}.choose(sense(game)) }
+  _ = game.live(plan)
+  line_for(plan)
+}
+
+// Either spawns everything, or pries with every arm and leaves none on the rock.
+fn rash_plan(game: Game, edit rng: Rng) -> Plan {
+  arms = Side.all.filter(side => game.body.arm(side).length > 0)
+  greedy = Plan { hunt: Hunt { prey: :mussel, arms } }
+  if rng.below(2) == 0 and greedy.flaw(game.body, game.place) is none { return greedy }
+  Plan { spawn: :all }
+}
+
+fn line_for(plan: Plan) -> Text {
+  var line = ""
+  if plan.destination is some(place) { line.add("crawl {place.name()}, ") }
+  if plan.hunt is some(hunt) { line.add("pry {hunt.prey.plural} {letters(hunt.arms)}, ") }
+  if not plan.regrow.is_empty() { line.add("regrow {letters(plan.regrow)}, ") }
+  line + if plan.spawn is :up_to(food) { "spawn {food}, go" } else { "spawn all, go" }
+}
+
+fn letters(arms: [Side]) -> Text { arms.map(side => side.name).join("") }
+
+test "these lives meet all that can be reported" {
+  text = List.filled_by(30, seed => play_life(seed).map(turn => turn.reply).join("")).join("")
+  for event in [
+    "tears off",
+    "WITHERS",
+    "to regrow arms",
+    "wasted for",
+    "You let go",
+    "slips and",
+    "Room again",
+    "The end of winter",
+    "You have starved",
+    "You have been eaten",
+    "The year is over",
+  ] {
+    expect text.contains(event)
+  }
+}
+
+// The books that a player could keep from what they're told.
+data Books {
+  eaten: Int = 15,
+  lived: Int = 0,
+  regrown: Int = 0,
+  spawned: Int = 0,
+  shed: Int = 0,
+  wasted: Int = 0,
+  young: Int = 0,
+}
+
+fn Books.left(self) -> Int { @eaten - @lived - @regrown - @spawned - @shed - @wasted }
+
+fn Books.enter(edit self, reply: Str) {
+  (news, _) = reply.cut_text("\n\n")
+  if news.contains("You let go") { @shed += number_before(news, " food.") }
+  if news.contains("You pry open") { @eaten += number_before(news, " food.") }
+
+  // A hungry tide gives no number, since living took all that there was.
+  @lived += if news.contains("too little food") { @left() } else { number_before(news, " to live") }
+  @regrown += number_before(news, " to regrow")
+  @spawned += number_before(news, " to spawn")
+  @wasted += number_before(news, " wasted")
+  @young += number_before(news, " young find")
+}
+
+// Returns 0 if the phrase isn't there.
+fn number_before(text: Str, phrase: Str) -> Int {
+  unwrapped = text.words().list().join(" ")
+  (before, some(_)) = unwrapped.cut_text(phrase) else return 0
+  word = before.words().last() else ""
+  word.replace(",", "").to_int() else panic("no number before '{phrase}' in: {text}")
+}
+
+test "the screen and the last accounts add up to what was told tide by tide" (seed: u32) {
+  var books = Books {}
+  for turn in play_life(seed) {
+    books.enter(turn.reply)
+    young = books.young.with_commas()
+    match turn.game.phase {
+      :planning => expect turn.reply.contains("Food {books.left()}/")
+        and turn.reply.contains("Young {young}\n")
+      :seized(_) => expect turn.reply.contains("a GULL has you")
+      :over(ending) => expect turn.reply.lines().last_items(4).join("\n") == """
+        Of {books.eaten} food eaten, {books.lived} went to living, {books.regrown} to regrowth and {books.spawned} to young.
+        Gulls took {books.shed}, {books.wasted} was wasted, and {books.left()} is left in the arms.
+
+        {last_words(ending)} Young settled: {young}.
+        """
+    }
+  }
+}
+
+table last_words(ending: Ending) -> Str {
+  :survived => "The year is over, and you're still on the rock."
+  :starved  => "You have starved."
+  :armless  => "With no arm left to hold on by, you wash out to sea."
+  :eaten    => "You have been eaten."
+}
+
+// Returns how each bed should be drawn, in the order of the map.
+fn sensed_beds(game: Game) -> List<Text> {
+  places.map(place => if is_sensed(game, place) { true_bed(game, place) } else { "????????" })
+}
+
+fn is_sensed(game: Game, place: Place) -> Bool {
+  place == game.place or game.body.arm(place.side).length >= 3
+}
+
+fn true_bed(game: Game, place: Place) -> Text {
+  mussels = game.whole_pool().at(place).mussels
+  (if mussels >= 6 { "M" } else { "m" }).repeat(mussels).pad_end(8, '.')
+}
+
+fn beds_drawn_in(text: Str) -> List<Text> {
+  var beds = List<Text>()
+  for word in text.words() {
+    bed = word.trim_prefix("[").trim_suffix("]")
+    if bed.size == 8 and bed.bytes.all(cell => "mM.?".has(cell)) { beds.push(bed) }
+  }
+
+  beds
+}
+
+test "the map and the diary show just the sensed beds, until the last page" (seed: u32) {
+  var diary_size = Session.new(seed).respond("diary").trim_end().size
+  for turn in play_life(seed) {
+    game = turn.game
+    entries = turn.diary[diary_size..]
+    diary_size = turn.diary.trim_end().size
+    for note in entries.lines() {
+      if not note.contains("choked") and not note.contains("Room again") { continue }
+      sentence = note["Tide  1  a5 b5 c5 d5 e5  ".size..]  // An arm's length looks like a place.
+      for place in places.filter(place => sentence.contains(place.name())) {
+        expect is_sensed(game, place)
+        expect note.contains("choked") == (game.whole_pool().at(place).mussels >= 6)
+      }
+    }
+
+    match game.phase {
+      :planning => {
+        expect beds_drawn_in(turn.reply) == sensed_beds(game)
+        expect beds_drawn_in(entries) == if turn.tide % 9 == 0 { sensed_beds(game) } else { [] }
+      }
+      :seized(_) => expect beds_drawn_in(turn.reply + entries).is_empty()
+      :over(_) => expect beds_drawn_in(entries) == places.map(place => true_bed(game, place))
+    }
+  }
+}
