@@ -140,10 +140,14 @@ test "escaping a gull on the last tide is surviving" {
 }
 
 test "answering a gull leaves the young, the hunger, the place and the pool alone" {
-  seized = Game { ..seized_game(0), young: 45, hungry_tides: 2 }
-  var game = copy seized
+  var game = before_wave(0)
+  _ = game.live(Plan { spawn: :all })
+  game.weather = Weather { swell: Swell { from: :c, force: 0 }, gull: :a }
+  _ = game.live(Plan { destination: c1 })
+  seized = copy game
+
   if each(true, false) { _ = game.shed(:a) } else { _ = game.cling() }
-  expect game.phase is :planning and game.young == 45 and game.hungry_tides == 2
+  expect game.phase is :planning and game.young == 13 * 15 and game.hungry_tides == 1
   expect game.place == c1 and game.pool == seized.pool
 }
 
