@@ -6,7 +6,7 @@ import ./body {
 }
 import ./place { Place, Prey, food_in, places }
 import ./plan { Plan }
-import ./pool { Pool, has_spread }
+import ./pool { Pool, has_settled, has_spread }
 import ./side { Side }
 import ./weather { Tide, Weather, last_tide, season_of, tides_to_moon }
 
@@ -95,6 +95,7 @@ pub fn Game.live(edit self, plan: Plan) -> Report {
   claim result.wave == old @weather.wave_at(plan.place_from(@place))
   claim result.grip == length_left_on_rock(old @body, plan)
   claim (result.washed_to is not none) == (result.wave > result.grip)
+  claim if result.washed_to is some(landing) { landing == Place { ..result.place, height: :floor } }
   claim result.place == plan.place_from(old @place)
     and @place == (result.washed_to else result.place)
   claim (result.caught is not none) == (plan.hunt is not none and result.washed_to is none)
@@ -129,6 +130,16 @@ pub fn Game.live(edit self, plan: Plan) -> Report {
     } else {
       has_spread((old @pool).at(place), @pool.at(place), place.height)
     }
+  }
+
+  // The other prey lose just what was eaten, before they come and go.
+  claim every place: Place {
+    has_settled(
+      residents_after_meal(old @pool, result.place, result.caught, place),
+      @pool.at(place),
+      place.height,
+      old @tide,
+    )
   }
 
   // Food pays for living first, then for regrowth in the arms' order, and then for spawning.
@@ -251,6 +262,16 @@ spec fn bed_after_meal(before: Pool, hunted: Place, caught: Catch?, place: Place
   }
 
   before.at(place).mussels - eaten
+}
+
+spec fn residents_after_meal(before: Pool, hunted: Place, caught: Catch?, place: Place) -> Int {
+  eaten = if place == hunted and caught is some(meal) and meal.prey != :mussel {
+    meal.count
+  } else {
+    0
+  }
+
+  before.at(place).residents - eaten
 }
 
 spec fn places_open_after_meal(before: Pool, hunted: Place, caught: Catch?) -> Int {

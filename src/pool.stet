@@ -89,6 +89,10 @@ pub fn Pool.grow(edit self, tide: Size, hunted: Place?) {
     }
   }
 
+  claim every place: Place {
+    has_settled((old self).at(place).residents, @at(place), place.height, tide)
+  }
+
   before = copy self
   for place in places {
     edit patch = @patches[place.index()]
@@ -107,6 +111,20 @@ pub spec fn has_spread(before: Patch, after: Patch, height: Height) -> Bool {
   after.mussels == before.mussels + 1
     or (after.mussels == before.mussels
       and (after.mussels == max_bed or before.spat < after.spat < habitat(height).spread_tides))
+}
+
+// A choked place has lost one of the residents that it had. Any other has gained one if that was
+// due and there was room.
+pub spec fn has_settled(had: Int, after: Patch, height: Height, tide: Int) -> Bool {
+  home = habitat(height)
+  after.residents
+    == if after.mussels >= 6 {
+      max(had - 1, 0)
+    } else if had < home.room and tide % home.return_tides == 0 {
+      had + 1
+    } else {
+      had
+    }
 }
 
 fn Pool.is_beside_choked_bed(self, place: Place) -> Bool {

@@ -39,6 +39,17 @@ test "residents come back to a bed that's been thinned" {
   expect pool.at(a1).residents == 4
 }
 
+test "each height's bed and residents come back at their own pace" {
+  (height, bed_tide, resident_tide) =
+    each((Height.rim, 4, 2), (Height.shelf, 5, 4), (Height.floor, 7, 12))
+  var pool = bare_pool()
+  for tide in 1..=12 {
+    pool.grow(tide, none)
+    patch = pool.at(Place { side: :a, height })
+    expect patch.mussels == tide / bed_tide and (patch.residents > 0) == (tide >= resident_tide)
+  }
+}
+
 test "a pool that's never hunted chokes within a year" (seed: u32) {
   var rng = random.new(seed)
   var pool = Pool.new(edit rng)
