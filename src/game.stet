@@ -35,6 +35,9 @@ pub type Game {
   // Young never come free: one food settles at most three in each of the fifteen places.
   claim 0 <= @young <= 3 * 15 * @body.ledger.spawned
 
+  // The forecast for a blind side relies on this.
+  claim season_of(@tide).least_swell <= @weather.swell.force <= season_of(@tide).most_swell
+
   // A dead starfish never plays on, a life never ends for a reason that isn't so, and a gull can
   // always be bought off with an arm.
   claim match @phase {
@@ -192,7 +195,7 @@ pub fn Game.live(edit self, plan: Plan) -> Report {
   // Only hungry tides in a row count. The tide ends, unless a gull strikes a living starfish.
   claim @hungry_tides == if food < living { old @hungry_tides + 1 } else { 0 }
   claim if can_live(@body, @hungry_tides) and (old @weather).strike_at(@place) is not none {
-    @phase is :seized(_) and @tide == old @tide
+    @phase is :seized(_) and @tide == old @tide and @weather == old @weather
   } else {
     has_ended_tide(old self, self)
   }
@@ -366,6 +369,7 @@ fn phase_after(tide: Tide, body: Body, hungry_tides: Int) -> Phase {
 
 fn Game.start_tide_if_due(edit self) {
   claim identical(self, Game { ..old self, tide: @tide, weather: @weather, rng: @rng })
+  claim @phase is :planning or @weather == old @weather
   claim @tide == old @tide + if @phase is :planning { 1 } else { 0 }
 
   if @phase is not :planning { return }

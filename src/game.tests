@@ -5,6 +5,7 @@ import ./weather { Swell }
 const c1 = Place { side: :c, height: :rim }
 const c3 = Place { side: :c, height: :floor }
 const pry_on_rim = Plan { destination: c1, hunt: Hunt { prey: :mussel, arms: [:a, :b, :c] } }
+const calm = 9  // The weakest swell that both summer and spring bring.
 
 // Returns a new game with four mussels at c1, where a wave of this force is about to break.
 fn before_wave(force: Size) -> Game {
@@ -37,7 +38,7 @@ test "the same wave leaves a starfish that isn't prying" {
 }
 
 test "a hunt that finds nothing still holds the mussels back" {
-  var game = before_wave(0)
+  var game = before_wave(calm)
   game.pool.patches[c1.index()].spat = 3
   report = game.live(Plan { destination: c1, hunt: Hunt { prey: :barnacle, arms: [:a] } })
   expect report.caught == Catch { prey: :barnacle, count: 0, food: 0 }
@@ -45,7 +46,7 @@ test "a hunt that finds nothing still holds the mussels back" {
 }
 
 test "spawning pays for each open place, and triple under the moon" {
-  var game = before_wave(0)
+  var game = before_wave(calm)
   game.pool.patches[c1.index()].mussels = 6
   var moonlit = Game { ..game, tide: 6 }
   expect game.live(Plan { spawn: :up_to(4) }).young == 4 * 14
@@ -54,7 +55,7 @@ test "spawning pays for each open place, and triple under the moon" {
 }
 
 test "young settle after the meal, and before the beds grow" {
-  var thinned = before_wave(0), choking = before_wave(0)
+  var thinned = before_wave(calm), choking = before_wave(calm)
   thinned.pool.patches[c1.index()].mussels = 6
   expect thinned.live(Plan { ..pry_on_rim, spawn: :up_to(1) }).young == 15
 
@@ -64,7 +65,7 @@ test "young settle after the meal, and before the beds grow" {
 }
 
 test "three hungry tides in a row end a life, and a meal starts the count again" {
-  var game = before_wave(0)
+  var game = before_wave(calm)
   _ = game.live(Plan { destination: c3, spawn: :all })
   for _ in 0..2 { _ = game.live(Plan {}) }
   expect game.hungry_tides == 2 and game.phase is :planning
@@ -78,14 +79,14 @@ test "three hungry tides in a row end a life, and a meal starts the count again"
 }
 
 test "a life ends with its last tide" {
-  var game = Game { ..before_wave(0), tide: 36 }
+  var game = Game { ..before_wave(calm), tide: 36 }
   _ = game.live(Plan {})
   expect game.phase == :over(:survived) and game.tide == 36
 }
 
 // Returns a game in which a gull from side b has just caught the starfish prying with three arms.
 fn seized_game(cling_roll: Int) -> Game {
-  var game = before_wave(0)
+  var game = before_wave(calm)
   game.weather = Weather { ..game.weather, gull: :b, cling_roll }
   _ = game.live(pry_on_rim)
   game
@@ -110,7 +111,7 @@ test "clinging keeps everything or loses everything" {
 }
 
 test "a gull passes over missing arms, and shedding the last one ends a life" {
-  var game = before_wave(0)
+  var game = before_wave(calm)
   for side in Side.all[..4] { _ = game.body.shed(side) }
   game.weather.gull = :c
   _ = game.live(Plan {})
@@ -120,7 +121,7 @@ test "a gull passes over missing arms, and shedding the last one ends a life" {
 }
 
 test "starving on the last tide isn't surviving, and no gull comes for the dead" {
-  var game = before_wave(0)
+  var game = before_wave(calm)
   _ = game.live(Plan { spawn: :all })
   game = Game {
     ..game,
@@ -140,9 +141,9 @@ test "escaping a gull on the last tide is surviving" {
 }
 
 test "answering a gull leaves the young, the hunger, the place and the pool alone" {
-  var game = before_wave(0)
+  var game = before_wave(calm)
   _ = game.live(Plan { spawn: :all })
-  game.weather = Weather { swell: Swell { from: :c, force: 0 }, gull: :a }
+  game.weather = Weather { swell: Swell { from: :c, force: calm }, gull: :a }
   _ = game.live(Plan { destination: c1 })
   seized = copy game
 
@@ -152,7 +153,7 @@ test "answering a gull leaves the young, the hunger, the place and the pool alon
 }
 
 test "a length that has just regrown helps against the gull, though not against the wave" {
-  var game = before_wave(0)
+  var game = before_wave(calm)
   _ = game.body.shed(:a)
   game.weather.gull = :c
   expect game.live(Plan { regrow: [:a] }).grip == 20

@@ -35,3 +35,11 @@ test "a blind side is shown as unknown, along with the dangers that may come fro
   expect text.count("????????") == 3 and text.contains(" 16-29 ?")
   expect text.lines().all(line => line.size < 80)
 }
+
+test "the forecast calls the sky empty only when every arm can see it" {
+  whole = View { ..sense(Game.new(1)), swell: Swell { from: :a, force: 12 }, gull: none }
+  expect forecast(whole) == "You're at c2. Arm a feels the swell building.\nThe sky is empty.\n"
+  expect forecast(View { ..whole, gull: :e }).ends_with("\nArm e sees a gull.\n")
+  expect forecast(half_blind_view())
+    == "You're at c2. No arm feels the swell, so it's on a blind side.\nNo gull that you can see.\n"
+}

@@ -83,6 +83,15 @@ pub data Range { least: Int, most: Int }
 // Returns the range that this tide's wave will fall in. A swell that isn't sensed may be any that
 // the season brings, from any blind side.
 pub fn View.wave_at(self, place: Place) -> Range {
+  claim if @swell is some(swell) {
+    result.least == swell.force_at(place) and result.most == result.least + 3
+  } else {
+    every from in @blind_sides() {
+      result.least <= Swell { from, force: season_of(@tide).least_swell }.force_at(place)
+        and result.most >= Swell { from, force: season_of(@tide).most_swell }.force_at(place) + 3
+    }
+  }
+
   season = season_of(@tide)
   forces = if @swell is some(swell) {
     List.filled(1, swell.force_at(place))
@@ -103,4 +112,16 @@ pub fn View.wave_at(self, place: Place) -> Range {
 pub fn View.gull_odds_at(self, place: Place) -> Int? {
   if @gull is some(gull) { return strike_odds(gull, place) }
   if @blind_sides().any(side => strike_odds(side, place) > 0) { none } else { 0 }
+}
+
+// Blindness makes a forecast vaguer, but never wrong.
+pub proof fn forecast_is_true(game: Game, place: Place) {
+  weather = game.whole_weather()
+  claim if sense(game).wave_at(place) returns range {
+    range.least <= weather.wave_at(place) <= range.most
+  }
+
+  claim if sense(game).gull_odds_at(place) is some(odds) {
+    odds == if weather.gull is some(gull) { strike_odds(gull, place) } else { 0 }
+  }
 }
