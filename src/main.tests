@@ -18,6 +18,17 @@ test "the end of the input is the same as quit" with scenarios {
   })
 }
 
+test "a refused line gets its message, and the game goes on as if it hadn't been typed"
+    with scenarios {
+  with_game(() => {
+    plain = run_command("--seed 1", input: "help\ngo\n").stdout
+    muddled = run_command("--seed 1", input: "help\nspawn all, dance\ngo\n").stdout
+    message = "That isn't a command. Type help for the list.\n\n"
+    expect plain.contains("Plan each tide") and muddled.contains(message)
+    expect muddled.replace(message, "") == plain
+  })
+}
+
 test "a game with no seed says which one plays it again" with scenarios {
   with_game(() => {
     first = run_command("", input: "go\n")

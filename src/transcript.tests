@@ -8,8 +8,8 @@ import ./senses { sense }
 import ./session { Session }
 import ./side { Side }
 
-// One move, with what the player could read after it, and how things really stood.
-data Turn { tide: Int, reply: Text, diary: Text, game: Game }
+// One move: its reply, what it added to the diary, and how things really stood afterward.
+data Turn { tide: Int, reply: Text, entries: Text, game: Game }
 
 // Makes the same moves in a session and in a bare game, until the life ends.
 fn play_life(seed: Int) -> List<Turn> {
@@ -18,8 +18,9 @@ fn play_life(seed: Int) -> List<Turn> {
   lapse_odds = rng.below(50)
   while game.phase is not :over(_) {
     tide = game.tide
+    written = session.respond("diary").trim_end().size
     reply = session.respond(make_move(edit game, edit rng, lapse_odds))
-    turns.push(Turn { tide, reply, diary: session.respond("diary"), game })
+    turns.push(Turn { tide, reply, entries: session.respond("diary")[written..], game })
   }
 
   expect session.is_over()
@@ -167,20 +168,8 @@ fn beds_drawn_in(text: Str) -> List<Text> {
 }
 
 test "the map and the diary show just the sensed beds, until the last page" (seed: u32) {
-  var diary_size = Session.new(seed).respond("diary").trim_end().size
   for turn in play_life(seed) {
-    game = turn.game
-    entries = turn.diary[diary_size..]
-    diary_size = turn.diary.trim_end().size
-    for note in entries.lines() {
-      if not note.contains("choked") and not note.contains("Room again") { continue }
-      sentence = note["Tide  1  a5 b5 c5 d5 e5  ".size..]  // An arm's length looks like a place.
-      for place in places.filter(place => sentence.contains(place.name())) {
-        expect is_sensed(game, place)
-        expect note.contains("choked") == (game.whole_pool().at(place).mussels >= 6)
-      }
-    }
-
+    Turn { game, entries, .. } = turn
     match game.phase {
       :planning => {
         expect beds_drawn_in(turn.reply) == sensed_beds(game)
@@ -188,6 +177,53 @@ test "the map and the diary show just the sensed beds, until the last page" (see
       }
       :seized(_) => expect beds_drawn_in(turn.reply + entries).is_empty()
       :over(_) => expect beds_drawn_in(entries) == places.map(place => true_bed(game, place))
+    }
+  }
+}
+
+// Returns the sentences that the move added to the diary, and checks the start of each one's line.
+fn Turn.notes(self) -> List<Text> {
+  shape = Side.all.map(side => "{side.name}{@game.body.arm(side).length}").join(" ")
+  start = "Tide {"{@tide}".pad_start(2)}  {shape}  "
+  var notes = List<Text>()
+  for line in @entries.replace("\n    ", " ").lines() {
+    if not line.starts_with("Tide ") { continue }
+    expect line.starts_with(start)
+    notes.push(line.trim_prefix(start))
+  }
+
+  notes
+}
+
+test "the diary notes each event that was told, on the tide that it happened" (seed: u32) {
+  for turn in play_life(seed) {
+    (news, _) = turn.reply.cut_text("\n\n")
+    notes = turn.notes().join("\n")
+    wave = number_before(news, " breaks over")
+    expect notes.contains("by a wave of {wave}.") == news.contains("tears off")
+    expect notes.contains("Went hungry") == news.contains("WITHERS")
+    expect notes.contains("Clung on") == news.contains("slips and gives up")
+    expect notes.contains("Shed arm") == news.contains("You let go")
+    expect number_before(notes, " young.") == number_before(news, " young find")
+    expect notes.contains("under the moon") == (news.contains("Your spawn") and turn.tide % 6 == 0)
+
+    growths = turn.notes().count(note => note.starts_with("A bud") or note.starts_with("Arm "))
+    expect 3 * growths == number_before(news, " to regrow")
+  }
+}
+
+test "the diary notes a bed choking or clearing as soon as it's sensed, and no sooner" (seed: u32) {
+  var was_choked = [false; 15]
+  for turn in play_life(seed) {
+    Turn { game, .. } = turn
+    notes = turn.notes().filter(note => note.contains("choked") or note.contains("Room again"))
+    for index, place in places {
+      is_choked = game.whole_pool().at(place).mussels >= 6
+      is_news =
+        game.phase is not :seized(_) and is_sensed(game, place) and is_choked != was_choked[index]
+      note = notes.first_where(note => note.contains(place.name()))
+      expect note?.contains("choked") == if is_news { is_choked } else { none }
+      if is_news { was_choked[index] = is_choked }
     }
   }
 }
