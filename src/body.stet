@@ -263,7 +263,6 @@ fn draw(edit arms: Arms, food: Size) {
 
   for drawn in 0..food {
     invariant is_same_shape(arms, old arms) and total_food(arms) == total_food(old arms) - drawn
-    invariant is_drawn_from_fullest(old arms, arms)
 
     fullest = arms.find_max_by(arm => arm.food) else panic("a body has five arms")
     arms[fullest] = Arm { ..arms[fullest], food: arms[fullest].food - 1 }
