@@ -177,7 +177,11 @@ pub fn Game.live(edit self, plan: Plan) -> Report {
       == (old @body).arm(side).length + if result.digestion.grown.has(side) { 1 } else { 0 }
   }
 
-  claim if result.digestion.went_hungry { @body.size() == max((old @body).size() - 1, 0) }
+  // If it did, it lost one length and gained none.
+  claim if result.digestion.went_hungry {
+    @body.size() == (old @body).size() - 1
+      and every side: Side { @body.arm(side).length <= (old @body).arm(side).length }
+  }
 
   // Regrowth is gradual, and scars stay.
   claim every side: Side {
