@@ -5,6 +5,7 @@ SPEC.md is a brief, so every number in the game is ours. These readings of it co
 - **May stored food pay for regrowth?** Yes. It was eaten, and the arms are the pantry. The starfish arrives having eaten one meal, which is counted like any other.
 - **What is the lasting price of shedding?** A scar. Each time an arm is shed, the most that it can regrow to falls by one, for good.
 - **Does a life end?** It lasts one year of 36 tides at most, in one sitting. Nothing is saved, and the diary is printed.
+- **May the count of young hint at the blind sides?** For now, yes. Young settle in the whole pool, so a player who spawns can work out how many blind places are choked. That bends rule 6.
 
 ## Rules that must always hold
 1. A shed arm takes exactly its own reserves with it. My other arms keep all that they had, and the shed one never grows as long again.
@@ -23,8 +24,10 @@ The game's `help` (src/help.txt) gives the costs and yields. These are the rules
 - A plan lasts one tide, and a later order replaces an earlier one of its kind.
 - A grip that equals the wave holds. A starfish that's torn off lands on the floor of that side, and its hunt doesn't count.
 - Any hunt holds that place's mussels back and restarts their growth, even one for other prey or one that finds nothing.
-- A gull holds the two remaining arms nearest its side. Clinging works with odds of 30% plus 2% for each length that wasn't prying, and is otherwise fatal.
-- Hunger shortens the longest arm without scarring it. A starfish with no arms left dies.
-- Young count once they've settled, however the life ends. Their number reflects the whole pool, including the blind sides.
+- A gull holds the two remaining arms nearest its side. Clinging works with odds of 30% plus 2% for each length of the arms that weren't prying, as they are after that tide's regrowth or hunger, and is otherwise fatal.
+- Answering a gull leaves the young, the count of hungry tides, the place and the pool alone.
+- A hungry tide spends whatever food there is on living, without saying how much. Hunger shortens the longest arm without scarring it.
+- A starfish with no arms left dies. If several endings fit, having no arms comes before starving, and either comes before surviving the year. No gull comes for a dead starfish.
+- Young count once they've settled, however the life ends. Their number reflects the whole pool as it is after the meal, including the blind sides.
 - The diary notes only what's sensed, until its last page, which shows the whole pool.
 - A seed gives the same pool and weather however it's played. The end of the input is the same as `quit`.
