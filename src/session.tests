@@ -55,6 +55,31 @@ test "the diary records a shed arm, and its last page accounts for the food" {
     .contains("Of 27 food eaten, 6 went to living, 3 to regrowth and 2 to young.\nGulls took 5,")
 }
 
+// Returns a starfish at c1 with 4 food and no arm b, under a gull from side c.
+fn lean_session() -> Session {
+  var session = Session.new(gull_seed)
+  for line in ["crawl c1, pry mussels ab, go", "shed b", "spawn 13, go"] {
+    _ = session.respond(line)
+  }
+
+  session
+}
+
+test "a starfish that's sure to be torn off is shown the hunger and the gull on the floor" {
+  var session = lean_session()
+  preview = session.respond("pry mussels acde, regrow b")
+  expect preview.contains("you WILL be torn off")
+  expect session.respond("go").contains("WITHERS") and preview.contains("WITHERS")
+  expect preview.contains("20%") and not preview.contains("70%")
+}
+
+test "a preview doesn't rule out regrowth that a blind hunt may pay for" {
+  var session = lean_session()
+  preview = session.respond("crawl b1, pry mussels a, regrow b")
+  expect session.respond("go").contains("3 to regrow arm b")
+  expect not preview.contains("There won't be enough")
+}
+
 // Makes up a line that's well formed, though it's often against the rules.
 fn any_line(edit rng: random.Rng, game: Game) -> Text {
   if game.phase is :seized(_) {
