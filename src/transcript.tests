@@ -54,7 +54,7 @@ fn rash_plan(game: Game, edit rng: Rng) -> Plan {
   Plan { spawn: :all }
 }
 
-fn line_for(plan: Plan) -> Text {
+pub fn line_for(plan: Plan) -> Text {
   var line = ""
   if plan.destination is some(place) { line.add("crawl {place.name()}, ") }
   if plan.hunt is some(hunt) { line.add("pry {hunt.prey.plural} {letters(hunt.arms)}, ") }

@@ -1,0 +1,118 @@
+// Checks what the player is told before each choice against what then happens, over whole lives.
+import random { Rng }
+import ./game { Game, Report }
+import ./place { Prey, places }
+import ./plan { Hunt, Plan }
+import ./players { Player }
+import ./senses { sense }
+import ./session { Session }
+import ./side { Side }
+import ./transcript { line_for }
+import ./weather { strike_odds }
+
+// A plan's preview, and then the reply to go, with what really happened.
+data Previewed { plan: Plan, preview: Text, reply: Text, report: Report, before: Game, after: Game }
+
+// Makes the same moves in a session and in a bare game, until the life ends.
+fn play_life(seed: Int) -> List<Previewed> {
+  var rng = random.new(seed), session = Session.new(seed), game = Game.new(seed)
+  var tides = List<Previewed>()
+  whim_odds = rng.below(70)
+  player = Player { minds_gulls: false, regrows: rng.below(2) == 0 }
+  while game.phase is :planning {
+    plan = if rng.below(100) < whim_odds {
+      any_plan(game, edit rng)
+    } else {
+      player.choose(sense(game))
+    }
+
+    preview = session.respond(line_for(plan).trim_suffix(", go"))
+    reply = session.respond("go")
+    before = copy game
+    report = game.live(plan)
+    tides.push(Previewed { plan, preview, reply, report, before, after: game })
+
+    if game.phase is :seized(seizure) {
+      side = seizure.arms[rng.below(seizure.arms.size)]
+      _ = session.respond("shed {side.name}")
+      _ = game.shed(side)
+    }
+  }
+
+  tides
+}
+
+// Makes up a plan that's allowed, however unwise.
+fn any_plan(game: Game, edit rng: Rng) -> Plan {
+  loop {
+    hunt = Hunt { prey: Prey.all[rng.below(4)], arms: rng.sample(Side.all, rng.between(1, 5)) }
+    plan = Plan {
+      destination: places[rng.below(places.size)],
+      hunt: if rng.below(20) == 0 { none } else { hunt },
+      regrow: Side.all.filter(side => game.body.arm(side).can_grow() and rng.below(2) == 0),
+      spawn: if rng.below(6) == 0 { :all } else { :up_to(rng.below(4)) },
+    }
+
+    if plan.flaw(game.body, game.place) is none { return plan }
+  }
+}
+
+fn unwrapped(text: Str) -> Text { text.replace("\n    ", " ") }
+
+// Returns the preview without the lines that begin with a condition which didn't come about.
+fn Previewed.promised(self) -> Text {
+  held = @report.washed_to is none
+  unwrapped(@preview)
+    .lines()
+    .filter(line => {
+      (condition, _) = line.cut(':')
+      (held or not condition.contains("If you hold"))
+        and (not held or not condition.contains("If you're torn off"))
+        and (@report.meal() == 0 or not condition.contains("find nothing"))
+    })
+    .join("\n")
+}
+
+// Returns none if the opening isn't there.
+fn between(text: Str, opening: Str, closing: Str) -> Text? {
+  (_, rest) = text.cut_text(opening)
+  "{(try rest).cut_text(closing).0}"
+}
+
+test "a preview covers what then happens, and all that it says of that is true" (seed: u32) {
+  for tide in play_life(seed) {
+    Previewed { plan, report, before, after, .. } = tide
+    promised = tide.promised()
+    if promised.contains("you'll hold") { expect report.washed_to is none }
+    if promised.contains("WILL be torn") { expect report.washed_to is not none }
+
+    odds = before.whole_weather().gull.map(gull => Int(strike_odds(gull, after.place))) else 0
+    expect promised.count("Gull risk") == 1
+    expect promised.contains("Gull risk: {odds}%") or promised.contains("Gull risk: unknown")
+
+    // Only a meal that's found blind can't be foreseen.
+    is_foreseen = report.meal() == 0 or not promised.contains("at whatever")
+    uses = between(unwrapped(tide.reply), "Food: ", ".") else panic("the food wasn't reported")
+    expect promised.count("leaving") == if is_foreseen { 1 } else { 0 }
+    expect promised.contains(": {uses}, leaving {after.body.stored()}.") == is_foreseen
+    if is_foreseen and report.caught is some(caught) {
+      expect promised.contains("to open {caught.count} ")
+        and promised.contains(" for {caught.food} food")
+    }
+
+    unpaid = plan.regrow.filter(side => is_foreseen and not report.digestion.grown.has(side))
+    named = between(promised, "enough to regrow arm", ".") else ""
+    expect Side.all.filter(side => named.contains(side.name)) == unpaid
+  }
+}
+
+test "these lives meet each kind of preview, both holding on and torn off" {
+  tides = List.filled_by(60, seed => play_life(seed)).flat_map(life => life)
+  for phrase in ["MAY be torn", "at whatever", "WITHERS", "enough to regrow", "risk: unknown"] {
+    for held in [true, false] {
+      expect tides.any(tide => {
+        tide.promised().contains(phrase) and (tide.report.washed_to is none) == held
+      })
+    }
+  }
+}
