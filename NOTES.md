@@ -21,8 +21,9 @@ The game's `help` (src/help.txt) gives the costs and yields. These are the rules
 - A tide runs in this order: crawl, wave, meal, dividing the food, the pool's growth, and then the gull.
 - Food pays for living first, then regrowth in the arms' order, and then spawning. What can't be paid for is skipped, and the preview says so.
 - Spare food fills the prying arms first, and what no arm has room for is wasted. Spending draws on the fullest arm.
+- A preview gives the food and the gull's odds for holding on, for being torn off, or for both if the wave may go either way.
 - A plan lasts one tide, and a later order replaces an earlier one of its kind.
-- A grip that equals the wave holds. A starfish that's torn off lands on the floor of that side, and its hunt doesn't count.
+- A grip that equals the wave holds. A starfish that's torn off lands on the floor of that side, and its hunt doesn't count. It still regrows and spawns as planned, and meets the gull where it lands.
 - Any hunt holds that place's mussels back and restarts their growth, even one for other prey or one that finds nothing.
 - A gull holds the two remaining arms nearest its side. Clinging works with odds of 30% plus 2% for each length of the arms that weren't prying, as they are after that tide's regrowth or hunger, and is otherwise fatal.
 - Answering a gull leaves the young, the count of hungry tides, the place and the pool alone.

@@ -11,7 +11,6 @@ import ./side { Side }
 import ./weather { Tide, Weather, last_tide, season_of, tides_to_moon }
 
 const first_meal_per_arm = 3
-pub const bruising_cost = 3  // The extra food that it takes to recover from being torn off.
 pub const moon_bonus = 3
 pub const fatal_hunger = 3  // Going hungry for this many tides in a row ends a life.
 
@@ -224,8 +223,7 @@ pub fn Game.live(edit self, plan: Plan) -> Report {
   }
 
   meal = caught?.food else 0
-  var budget = plan.budget(@place, @body.stored() + meal)
-  if not holds { budget.living += bruising_cost }
+  budget = plan.budget(@place, @body.stored() + meal, holds)
   digestion = @body.digest(meal, prying, budget)
 
   prove @pool.open_places() == places_open_after_meal(old @pool, place, caught) by {
@@ -235,7 +233,7 @@ pub fn Game.live(edit self, plan: Plan) -> Report {
   }
 
   young = young_from(digestion.spawned, @pool.open_places(), @tide)
-  washed_to: Place? = if holds { none } else { Place { side: place.side, height: :floor } }
+  washed_to: Place? = if holds { none } else { place.landing() }
   @young += young
   @hungry_tides = if digestion.went_hungry { @hungry_tides + 1 } else { 0 }
   @place = washed_to else place

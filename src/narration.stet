@@ -1,8 +1,8 @@
 // Puts plans, refusals and events into words.
 import ./body { Digestion, regrowth_cost }
-import ./game { Report, Seizure, bruising_cost }
-import ./place { Prey, food_in }
-import ./plan { Flaw, Plan }
+import ./game { Report, Seizure }
+import ./place { Place, Prey, food_in }
+import ./plan { Flaw, Plan, bruising_cost }
 import ./screen { range_text }
 import ./senses { View }
 import ./side { Side }
@@ -43,11 +43,6 @@ pub fn preview(view: View, plan: Plan) -> Text {
     }
   }
 
-  "{text}.\n  {risks(view, plan)}\n  {spending(view, plan, meal)}\n"
-}
-
-fn risks(view: View, plan: Plan) -> Text {
-  place = plan.place_from(view.place)
   grip = view.body.grip(plan.prying())
   wave = view.wave_at(place)
   verdict = if grip >= wave.most {
@@ -58,22 +53,35 @@ fn risks(view: View, plan: Plan) -> Text {
     "you WILL be torn off"
   }
 
-  gull = view.gull_odds_at(place).map(odds => "{odds}%") else "unknown"
-  "Grip {grip} against a wave of {range_text(wave)}: {verdict}. Gull risk: {gull}."
-}
-
-// The meal is none if it can't be foreseen.
-fn spending(view: View, plan: Plan, meal: Int?) -> Text {
-  food = meal else 0
-  var body = copy view.body
-  digestion = body.digest(food, plan.prying(), plan.budget(view.place, body.stored() + food))
-  condition = if meal is none { "If you find nothing" } else { "If you hold" }
-  var text = "{condition}: {digestion_text(digestion)}, leaving {body.stored()}."
-  unpaid = plan.regrow.filter(side => not digestion.grown.has(side))
-  if not unpaid.is_empty() {
-    text.add("\n  There won't be enough to regrow {arm_names(unpaid)}.")
+  text.add(".\n  Grip {grip} against a wave of {range_text(wave)}: {verdict}.\n")
+  if grip >= wave.least {
+    uses = spending(view, plan, meal else 0, holds: true)
+    if meal is none {
+      text.add("  If you hold: you eat what you find. {gull_risk(view, place)}\n")
+      text.add("  If you hold but find nothing: {uses}\n")
+    } else {
+      text.add("  If you hold: {uses} {gull_risk(view, place)}\n")
+    }
   }
 
+  if grip < wave.most {
+    uses = spending(view, plan, 0, holds: false)
+    text.add("  If you're torn off: {uses} {gull_risk(view, place.landing())}\n")
+  }
+
+  text
+}
+
+fn gull_risk(view: View, place: Place) -> Text {
+  "Gull risk: {view.gull_odds_at(place).map(odds => "{odds}%") else "unknown"}."
+}
+
+fn spending(view: View, plan: Plan, meal: Int, holds: Bool) -> Text {
+  var body = copy view.body
+  digestion = body.digest(meal, plan.prying(), plan.budget(view.place, body.stored() + meal, holds))
+  var text = "{digestion_text(digestion)}, leaving {body.stored()}."
+  unpaid = plan.regrow.filter(side => not digestion.grown.has(side))
+  if not unpaid.is_empty() { text.add(" Not enough to regrow {arm_names(unpaid)}.") }
   text
 }
 

@@ -18,8 +18,8 @@ test "a preview gives the meal, the risks and the spending" {
   view = view_of(Patch { mussels: 4, residents: 0 }, 12)
   expect preview(view, Plan { ..pry_on_rim, spawn: :up_to(5) }).lines() == [
     "Plan: crawl to c1, and pry with arms a, b to open 2 mussels for 12 food.",
-    "  Grip 15 against a wave of 12-15: you'll hold. Gull risk: 45%.",
-    "  If you hold: 3 to live, 5 to spawn, leaving 19.",
+    "  Grip 15 against a wave of 12-15: you'll hold.",
+    "  If you hold: 3 to live, 5 to spawn, leaving 19. Gull risk: 45%.",
   ]
 }
 
@@ -28,9 +28,18 @@ test "a preview warns of a wave that may be too strong" {
   expect preview(view_of(none, 16), pry_on_rim).contains("you WILL be torn off")
 }
 
+test "a preview gives each outcome that the wave may have, and no other" {
+  held = "  If you hold: 3 to live, leaving 24. Gull risk: 45%."
+  torn = "  If you're torn off: 6 to live, leaving 9. Gull risk: 10%."
+  bed = Patch { mussels: 4, residents: 0 }
+  expect preview(view_of(bed, each(13, 15)), pry_on_rim).lines()[2..] == [held, torn]
+  expect preview(view_of(bed, 16), pry_on_rim).lines()[2..] == [torn]
+}
+
 test "a preview doesn't count prey that can't be sensed" {
   text = preview(view_of(none, 0), pry_on_rim)
-  expect text.contains("at whatever mussels are there") and text.contains("If you find nothing")
+  expect text.contains("at whatever mussels are there")
+    and text.contains("If you hold but find nothing")
 }
 
 test "a report tells the tide in order" {
@@ -64,5 +73,5 @@ test "a preview says which regrowth can't be paid for" {
   var view = view_of(none, 0)
   for side in Side.all[..3] { _ = view.body.shed(side) }
   expect preview(view, Plan { regrow: [:a, :b] })
-    .ends_with("3 to regrow arm a, leaving 1.\n  There won't be enough to regrow arm b.\n")
+    .ends_with("3 to regrow arm a, leaving 1. Not enough to regrow arm b. Gull risk: 25%.\n")
 }

@@ -40,6 +40,9 @@ pub fn Place.index(self) -> Int { Int(@height) * side_count + Int(@side) }
 
 pub fn Place.name(self) -> Text { "{@side.name}{@height.number}" }
 
+// Returns where a starfish that's torn off here comes to rest.
+pub fn Place.landing(self) -> Place { Place { side: @side, height: :floor } }
+
 // A step goes up, down or round the pool.
 pub fn Place.steps_to(self, other: Place) -> Size {
   @side.distance(other.side) + (@height.number - other.height.number).abs()

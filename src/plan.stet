@@ -4,6 +4,7 @@ import ./place { Place, Prey }
 import ./side { Side }
 
 pub const resting_cost = 2    // The food that a tide takes, before any crawling.
+pub const bruising_cost = 3   // The extra food that it takes to recover from being torn off.
 pub const striding_size = 22  // A body whose arms add up to this much can crawl two steps.
 
 pub data Hunt { prey: Prey, arms: List<Side> }
@@ -23,9 +24,11 @@ pub fn Plan.prying(self) -> List<Side> {
 pub fn Plan.place_from(self, start: Place) -> Place { @destination else start }
 
 // Returns what the plan asks of this much food, which counts both the stores and the meal.
-pub fn Plan.budget(self, start: Place, food: Size) -> Budget {
+pub fn Plan.budget(self, start: Place, food: Size, holds: Bool) -> Budget {
   Budget {
-    living: resting_cost + start.steps_to(@place_from(start)),
+    living: resting_cost
+      + start.steps_to(@place_from(start))
+      + if holds { 0 } else { bruising_cost },
     regrow: @regrow,
     spawn: if @spawn is :up_to(amount) { amount } else { food },
   }

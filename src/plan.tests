@@ -4,7 +4,7 @@ const d1 = Place { side: :d, height: :rim }
 test "losing an arm shortens a crawl" {
   var body = Body.new(4)
   plan = Plan { destination: d1 }
-  expect plan.flaw(body, c2) is none and plan.budget(c2, 0).living == 4
+  expect plan.flaw(body, c2) is none and plan.budget(c2, 0, holds: true).living == 4
   _ = body.shed(:a)
   expect plan.flaw(body, c2) == :too_far(d1, 1)
 }

@@ -95,7 +95,7 @@ test "a preview covers what then happens, and all that it says of that is true" 
     uses = between(unwrapped(tide.reply), "Food: ", ".") else panic("the food wasn't reported")
     expect promised.count("leaving") == if is_foreseen { 1 } else { 0 }
     expect promised.contains(": {uses}, leaving {after.body.stored()}.") == is_foreseen
-    if is_foreseen and report.caught is some(caught) {
+    if not promised.contains("at whatever") and report.caught is some(caught) {
       expect promised.contains("to open {caught.count} ")
         and promised.contains(" for {caught.food} food")
     }

@@ -107,13 +107,23 @@ test "random play ends, fits the screen, and is shown what will happen" (seed: u
 
     if line == "go" and preview.contains("you'll hold") {
       expect reply.contains("holds.")
-      if preview.contains("If you hold") {
+      if preview.contains("If you hold") and not preview.contains("find nothing") {
         expect preview.words().list().join(" ").contains("leaving {session.game.body.stored()}.")
       }
     }
 
     if line == "go" and preview.contains("WILL be torn") { expect reply.contains("tears off") }
-    if line == "go" and preview.contains("Gull risk: 0%") { expect not reply.contains("GULL") }
+    if line == "go" and reply.contains("GULL") {
+      (if_held, if_torn) = preview.cut_text("If you're torn off")
+      promised = if reply.contains("tears off") {
+        if_torn else panic("no warning")
+      } else {
+        if_held
+      }
+
+      expect not promised.contains(" 0%")
+    }
+
     if session.is_over() { break }
     expect session.game.tide - view.tide is 0 | 1
   }
