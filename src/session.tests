@@ -80,6 +80,26 @@ test "a preview doesn't rule out regrowth that a blind hunt may pay for" {
   expect not preview.contains("There won't be enough")
 }
 
+test "shedding the last arm isn't offered as an escape" {
+  var session = Session.new(940)
+  _ = session.respond("crawl c1, go")
+  for arm in ["b", "a", "d", "c"] {
+    _ = session.respond("shed {arm}")
+    _ = session.respond("go")
+  }
+
+  offer = session.respond("look")
+  expect session.respond("shed e").contains("you wash out to sea")
+  expect not offer.contains("Escape") and not offer.contains("regrow") and offer.contains("DIE")
+}
+
+test "the preview of a third hungry tide says that it kills" {
+  var session = Session.new(1)
+  for line in ["crawl c3, spawn all, go", "go", "go"] { _ = session.respond(line) }
+  preview = session.respond("")
+  expect session.respond("go").contains("You have starved") and preview.contains("DIE")
+}
+
 // Makes up a line that's well formed, though it's often against the rules.
 fn any_line(edit rng: random.Rng, game: Game) -> Text {
   if game.phase is :seized(_) {
