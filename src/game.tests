@@ -1,5 +1,8 @@
+import ./body { Budget }
+import ./narration
 import ./plan { Hunt }
 import ./pool { Patch }
+import ./senses { sense }
 import ./weather { Swell }
 
 const c1 = Place { side: :c, height: :rim }
@@ -158,4 +161,47 @@ test "a length that has just regrown helps against the gull, though not against 
   game.weather.gull = :c
   expect game.live(Plan { regrow: [:a] }).grip == 20
   expect game.phase == :seized(Seizure { arms: [:c, :b], cling_odds: 30 + 2 * 21 })
+}
+
+// Tries the frail bodies that play seldom reaches: arm a has any scars and length, and any of the
+// others may be gone.
+fn each_frail_body() -> Body {
+  var body = Body.new(each(0, 3))
+  for side in Side.all[1..] {
+    if each(true, false) { _ = body.shed(side) }
+  }
+
+  growth = each(1..=4)
+  for _ in 0..each(0..=4) {
+    _ = body.shed(:a)
+    for _ in 0..growth { _ = body.digest(3, [], Budget { living: 0, regrow: [:a] }) }
+  }
+
+  body
+}
+
+test "a gull's offer gives the true price of an arm, or else says that losing it kills" {
+  seizure = Seizure { arms: [:a], cling_odds: 50 }
+  var game = Game { ..before_wave(calm), body: each_frail_body(), phase: :seized(seizure) }
+  before = copy game.body
+  offer = narration.seizure_text(sense(game), seizure)
+
+  food = game.shed(:a)
+  length = before.size() - game.body.size()
+  limit = game.body.arm(:a).limit
+  future = if limit == 0 { "never regrow" } else { "regrow only to {limit}" }
+  expect offer.contains("DIE") == (game.phase is :over(_))
+  expect offer.contains("Escape, and lose length {length} and {food} food. It will {future}.")
+    == (game.phase is :planning)
+}
+
+test "however frail the body, a preview warns of death exactly when resting kills" {
+  var game = Game { ..before_wave(calm), body: each_frail_body(), hungry_tides: each(0..3) }
+  game.place = Place { side: :a, height: :floor }
+  game.weather.surge = each(0, 3)
+  preview = narration.preview(sense(game), Plan {})
+
+  (if_held, if_torn) = preview.cut_text("If you're torn off")
+  promised = if game.live(Plan {}).washed_to is none { if_held } else { if_torn else "" }
+  expect promised.contains("DIE") == (game.phase is :over(_))
 }

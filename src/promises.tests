@@ -116,3 +116,16 @@ test "these lives meet each kind of preview, both holding on and torn off" {
     }
   }
 }
+
+test "a preview warns of death exactly when the tide kills" (seed: u32) {
+  for tide in play_life(seed) {
+    has_died = tide.after.phase is :over(ending) and ending != :survived
+
+    // A meal that's found blind may be too small, and then the warning was for finding nothing.
+    if tide.report.meal() > 0 and tide.promised().contains("at whatever") {
+      expect tide.preview.contains("DIE") or not has_died
+    } else {
+      expect tide.promised().contains("DIE") == has_died
+    }
+  }
+}
