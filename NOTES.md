@@ -28,7 +28,8 @@ The game's `help` (src/help.txt) gives the costs and yields. These are the rules
 - A gull holds the two remaining arms nearest its side. Clinging works with odds of 30% plus 2% for each length of the arms that weren't prying, as they are after that tide's regrowth or hunger, and is otherwise fatal.
 - Answering a gull leaves the young, the count of hungry tides, the place and the pool alone.
 - A hungry tide spends whatever food there is on living, without saying how much. Hunger shortens the longest arm without scarring it.
-- A starfish with no arms left dies. If several endings fit, having no arms comes before starving, and either comes before surviving the year. No gull comes for a dead starfish.
+- A preview or a gull's offer says so if the choice kills, and the choice is still allowed.
+- If several endings fit, having no arms comes before starving, and either comes before surviving the year. No gull comes for a dead starfish.
 - Young count once they've settled, however the life ends. Their number reflects the whole pool as it is after the meal, including the blind sides.
 - The diary notes only what's sensed, until its last page, which shows the whole pool.
 - A seed gives the same pool and weather however it's played. The end of the input is the same as `quit`.

@@ -359,7 +359,7 @@ spec fn leaves_the_rest_alone(before: Game, after: Game) -> Bool {
   identical(after, Game { ..before, body, phase, tide, weather, rng })
 }
 
-fn death(body: Body, hungry_tides: Int) -> Ending? {
+pub fn death(body: Body, hungry_tides: Int) -> Ending? {
   if body.size() == 0 { :armless } else if hungry_tides >= fatal_hunger { :starved } else { none }
 }
 

@@ -19,6 +19,7 @@ LIVING   A tide takes 2 food, and each step takes 1. You crawl 2 steps while
          three hungry tides in a row kill you.
 WAVES    A wave that's stronger than your grip costs you the meal and 3 food.
 GULLS    Shed an arm to escape. Its food goes with it, and it regrows shorter.
+         Or cling, and risk being eaten. Losing your last arm kills you.
 MUSSELS  Beds spread wherever you don't hunt. At 6 (MMMMMM) they choke a place,
          starve out its other prey, and spread twice as fast next door.
 YOUNG    Each food that you spawn settles one young in each place that isn't

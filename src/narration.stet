@@ -1,6 +1,6 @@
 // Puts plans, refusals and events into words.
 import ./body { Digestion, regrowth_cost }
-import ./game { Report, Seizure }
+import ./game { Report, Seizure, death }
 import ./place { Place, Prey, food_in }
 import ./plan { Flaw, Plan, bruising_cost }
 import ./screen { range_text }
@@ -80,6 +80,10 @@ fn spending(view: View, plan: Plan, meal: Int, holds: Bool) -> Text {
   var body = copy view.body
   digestion = body.digest(meal, plan.prying(), plan.budget(view.place, body.stored() + meal, holds))
   var text = "{digestion_text(digestion)}, leaving {body.stored()}."
+  if digestion.went_hungry and death(body, view.hungry_tides + 1) is not none {
+    text.add(" You DIE.")
+  }
+
   unpaid = plan.regrow.filter(side => not digestion.grown.has(side))
   if not unpaid.is_empty() { text.add(" Not enough to regrow {arm_names(unpaid)}.") }
   text
@@ -131,17 +135,15 @@ pub fn report_text(report: Report) -> Text {
 pub fn seizure_text(view: View, seizure: Seizure) -> Text {
   var text = "The water drops, and a GULL has you by {arm_names(seizure.arms)}!\n"
   for side in seizure.arms {
-    arm = view.body.arm(side)
-    future = if arm.limit == 1 {
-      "It will never regrow"
-    } else {
-      "It will regrow only to {arm.limit - 1}"
-    }
-
-    text.add(
-      "  shed {side.name}   Escape, and lose length {arm.length} and {arm.food} food. {future}.\n"
-    )
+    text.add("  shed {side.name}   {price_of_shedding(view, side)}\n")
   }
 
   text + "  cling    A {seizure.cling_odds}% chance that it gives up. If not, you're eaten.\n"
+}
+
+fn price_of_shedding(view: View, side: Side) -> Text {
+  arm = view.body.arm(side)
+  if arm.length == view.body.size() { return "It's your last arm, and without it you DIE." }
+  future = if arm.limit == 1 { "never regrow" } else { "regrow only to {arm.limit - 1}" }
+  "Escape, and lose length {arm.length} and {arm.food} food. It will {future}."
 }
