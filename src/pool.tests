@@ -31,6 +31,15 @@ test "a choked bed loses its residents, and spreads faster to the places beside 
   expect pool.at(a2).mussels == 1 and pool.at(c2).mussels == 0
 }
 
+test "a bed beside a choked one spreads twice as fast, at every height" {
+  (height, tides) = each((Height.rim, 4), (Height.shelf, 5), (Height.floor, 7))
+  var pool = bare_pool()
+  pool.patches[Place { side: :a, height }.index()].mussels = 6
+  for tide in 1..=tides { pool.grow(tide, none) }
+  expect pool.at(Place { side: :c, height }).mussels == 1
+  expect pool.at(Place { side: :b, height }).mussels == 2
+}
+
 test "residents come back to a bed that's been thinned" {
   var pool = bare_pool()
   pool.patches[a1.index()] = Patch { mussels: 6, residents: 0 }
