@@ -130,7 +130,8 @@ pub fn Game.live(edit self, plan: Plan) -> Report {
       @pool.at(place).mussels == bed_after_meal(old @pool, result.place, result.caught, place)
         and @pool.at(place).spat == 0
     } else {
-      has_spread((old @pool).at(place), @pool.at(place), place.height)
+      is_crowded = is_crowded_after_meal(old @pool, result.place, result.caught, place)
+      has_spread((old @pool).at(place), @pool.at(place), place.height, is_crowded)
     }
   }
 
@@ -281,6 +282,12 @@ spec fn residents_after_meal(before: Pool, hunted: Place, caught: Catch?, place:
 
 spec fn places_open_after_meal(before: Pool, hunted: Place, caught: Catch?) -> Int {
   places.count(place => bed_after_meal(before, hunted, caught, place) < 6)
+}
+
+spec fn is_crowded_after_meal(before: Pool, hunted: Place, caught: Catch?, place: Place) -> Bool {
+  places.any(
+    other => other.steps_to(place) == 1 and bed_after_meal(before, hunted, caught, other) >= 6
+  )
 }
 
 fn hunt_at(edit pool: Pool, place: Place, prey: Prey, pull: Size) -> Catch {

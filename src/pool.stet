@@ -85,7 +85,9 @@ pub fn Pool.grow(edit self, tide: Size, hunted: Place?) {
     if hunted == place {
       @at(place).mussels == (old self).at(place).mussels and @at(place).spat == 0
     } else {
-      has_spread((old self).at(place), @at(place), place.height)
+      is_crowded =
+        places.any(other => other.steps_to(place) == 1 and (old self).at(other).mussels >= 6)
+      has_spread((old self).at(place), @at(place), place.height, is_crowded)
     }
   }
 
@@ -106,11 +108,14 @@ pub fn Pool.grow(edit self, tide: Size, hunted: Place?) {
   }
 }
 
-// The bed has gained a mussel, is a tide nearer to gaining one, or can get no thicker.
-pub spec fn has_spread(before: Patch, after: Patch, height: Height) -> Bool {
-  after.mussels == before.mussels + 1
-    or (after.mussels == before.mussels
-      and (after.mussels == max_bed or before.spat < after.spat < habitat(height).spread_tides))
+// Unless it was full, the bed has gained just one tide's growth, or two beside a choked bed, and
+// all the growth that makes up a mussel has become one.
+pub spec fn has_spread(before: Patch, after: Patch, height: Height, is_crowded: Bool) -> Bool {
+  pace = habitat(height).spread_tides
+  gained = if before.mussels == 8 { 0 } else if is_crowded { 2 } else { 1 }
+  after.mussels * pace + after.spat == before.mussels * pace + before.spat + gained
+    and after.mussels
+      == before.mussels + if gained > 0 and before.spat + gained >= pace { 1 } else { 0 }
 }
 
 // A choked place has lost one of the residents that it had. Any other has gained one if that was
