@@ -139,9 +139,10 @@ fn Pool.is_beside_choked_bed(self, place: Place) -> Bool {
 fn Patch.spread(edit self, height: Height, is_beside_choked_bed: Bool) {
   if @mussels == max_bed { return }
   @spat += if is_beside_choked_bed { 2 } else { 1 }
-  if @spat >= habitat(height).spread_tides {
+  pace = habitat(height).spread_tides
+  if @spat >= pace {
     @mussels += 1
-    @spat = 0
+    @spat -= pace
   }
 }
 

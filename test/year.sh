@@ -50,7 +50,7 @@ crawl e2, pry mussels cd, spawn all, go
 MOVES
 expect_text year "Tide  1  a0 b5 c5 d5 e5  Shed arm a to a gull, with 10 food in it."
 expect_text year "The end of winter."
-expect_text year "The year is over, and you're still on the rock. Young settled: 5,631."
+expect_text year "The year is over, and you're still on the rock. Young settled: 5,184."
 
 # A reply is printed while the input is still open.
 mkfifo keys
