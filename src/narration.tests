@@ -75,3 +75,21 @@ test "a preview says which regrowth can't be paid for" {
   expect preview(view, Plan { regrow: [:a, :b] })
     .ends_with("3 to regrow arm a, leaving 1. Not enough to regrow arm b. Gull risk: 25%.\n")
 }
+
+test "the words fit the numbers" {
+  offer = seizure_text(view_of(none, 0), Seizure { arms: [:d], cling_odds: 80 })
+  expect offer.contains("80%") and not offer.contains("A 80%")
+
+  digestion = Digestion { lived: 2, went_hungry: false, grown: [], spawned: 1, wasted: 0 }
+  report = Report {
+    place: c1,
+    wave: 9,
+    grip: 10,
+    washed_to: none,
+    caught: none,
+    digestion,
+    young: 1,
+  }
+
+  expect report_text(report).contains("1 young finds room")
+}
