@@ -124,8 +124,9 @@ pub fn report_text(report: Report) -> Text {
 
   text.add("Food: {digestion_text(report.digestion)}.\n")
   if report.digestion.spawned > 0 {
+    find = if report.young == 1 { "finds" } else { "find" }
     text.add(
-      "Your spawn clouds the water, and {report.young.with_commas()} young find room to settle.\n"
+      "Your spawn clouds the water, and {report.young.with_commas()} young {find} room to settle.\n"
     )
   }
 
@@ -138,7 +139,7 @@ pub fn seizure_text(view: View, seizure: Seizure) -> Text {
     text.add("  shed {side.name}   {price_of_shedding(view, side)}\n")
   }
 
-  text + "  cling    A {seizure.cling_odds}% chance that it gives up. If not, you're eaten.\n"
+  text + "  cling    The gull gives up {seizure.cling_odds}% of the time. If not, you're eaten.\n"
 }
 
 fn price_of_shedding(view: View, side: Side) -> Text {

@@ -65,7 +65,7 @@ test "a seizure states the price of each choice" {
   expect seizure_text(view_of(none, 0), Seizure { arms: [:d], cling_odds: 50 }).lines() == [
     "The water drops, and a GULL has you by arm d!",
     "  shed d   Escape, and lose length 5 and 3 food. It will regrow only to 4.",
-    "  cling    A 50% chance that it gives up. If not, you're eaten.",
+    "  cling    The gull gives up 50% of the time. If not, you're eaten.",
   ]
 }
 
