@@ -5,7 +5,7 @@ Plan each tide with any of these orders, and then say go:
   spawn 10           Spend up to that much food on young. Or: spawn all
   clear              Start the plan again.
   go                 Let the tide come in.
-Commas join orders, and first letters will do: c b2, p m ab, g
+Commas join orders. First letters will do, except for clear: c b2, p m ab, g
 At any time: look, diary, help, quit
 
 PREY      pull  food                             Each length of an arm gives
