@@ -110,6 +110,10 @@ pub fn View.wave_at(self, place: Place) -> Range {
 
 // Returns the odds of being seized here, or none if a gull that isn't sensed might reach it.
 pub fn View.gull_odds_at(self, place: Place) -> Int? {
+  claim (result is none)
+    == (@gull is none
+      and any side: Side { @body.arm(side).length < 3 and strike_odds(side, place) > 0 })
+
   if @gull is some(gull) { return strike_odds(gull, place) }
   if @blind_sides().any(side => strike_odds(side, place) > 0) { none } else { 0 }
 }
@@ -123,5 +127,10 @@ pub proof fn forecast_is_true(game: Game, place: Place) {
 
   claim if sense(game).gull_odds_at(place) is some(odds) {
     odds == if weather.gull is some(gull) { strike_odds(gull, place) } else { 0 }
+  }
+
+  // The gull strikes on just that many of the hundred rolls.
+  claim if sense(game).gull_odds_at(place) is some(odds) {
+    (weather.strike_at(place) is not none) == (weather.strike_roll < odds)
   }
 }
