@@ -12,6 +12,11 @@ import ./session { Session }
 claim never uses Game.whole_pool except [sense, Session.last_page]
 claim never uses Game.whole_weather except [sense]
 
+// Nor can they be found out by trying a move, except in `respond`, whose own claims rule that out.
+claim never uses Game.live except [Session.respond]
+claim never uses Game.shed except [Session.respond]
+claim never uses Game.cling except [Session.respond]
+
 // Live a year as a tide pool starfish.
 data Options {
   seed: Int?,  // play the same pool and weather again
