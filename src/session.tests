@@ -1,5 +1,5 @@
 import random
-import ./place { Prey, places }
+import ./place { Height, Prey, food_in, places }
 
 fn Session.refusal(edit self, line: Str) -> Text? {
   _ = @respond(line) catch refusal { return refusal.message }
@@ -53,6 +53,18 @@ test "the diary records a shed arm, and its last page accounts for the food" {
   expect diary.contains("Tide  2  a5 b1 c5 d5 e5  A bud shows where arm b was.\n")
   expect session.respond("quit")
     .contains("Of 27 food eaten, 6 went to living, 3 to regrowth and 2 to young.\nGulls took 5,")
+}
+
+test "the help gives each prey's real pull and food" {
+  var session = Session.new(1)
+  words = session.respond("help").words().list().join(" ")
+  for height in Height.all {
+    prey = height.resident
+    expect words.contains("{prey.name} {prey.pull} {food_in(prey, height)}, on the {height.name}")
+  }
+
+  meals = Height.all.map(height => "{food_in(:mussel, height)} {height.name}")
+  expect words.contains("mussel {Prey.mussel.pull} {meals.join(", ")}")
 }
 
 // Returns a starfish at c1 with 4 food and no arm b, under a gull from side c.
