@@ -199,7 +199,10 @@ pub fn Game.live(edit self, plan: Plan) -> Report {
   // Only hungry tides in a row count. The tide ends, unless a gull strikes a living starfish.
   claim @hungry_tides == if food < living { old @hungry_tides + 1 } else { 0 }
   claim if can_live(@body, @hungry_tides) and (old @weather).strike_at(@place) is not none {
-    @phase is :seized(_) and @tide == old @tide and @weather == old @weather
+    @phase is :seized(_)
+      and @tide == old @tide
+      and @weather == old @weather
+      and identical(@rng, old @rng)
   } else {
     has_ended_tide(old self, self)
   }
@@ -380,10 +383,23 @@ fn Game.start_tide_if_due(edit self) {
   claim identical(self, Game { ..old self, tide: @tide, weather: @weather, rng: @rng })
   claim @phase is :planning or @weather == old @weather
   claim @tide == old @tide + if @phase is :planning { 1 } else { 0 }
+  claim if @phase is :planning { has_next_weather(old self, self) }
 
   if @phase is not :planning { return }
   @tide += 1
-  @weather = Weather.draw(edit @rng, season_of(@tide))
+  (weather, rng) = next_weather(@rng, @tide)
+  @weather = weather
+  @rng = rng
+}
+
+fn next_weather(take rng: Rng, tide: Tide) -> (Weather, Rng) {
+  weather = Weather.draw(edit rng, season_of(tide))
+  (weather, rng)
+}
+
+// Nothing that the player did has any part in this weather, or in any that follows.
+spec fn has_next_weather(before: Game, after: Game) -> Bool {
+  identical((after.weather, after.rng), next_weather(before.rng, after.tide))
 }
 
 // The tide is over. The next has begun, unless the life has ended, for the first reason that fits.
@@ -398,5 +414,10 @@ spec fn has_ended_tide(before: Game, after: Game) -> Bool {
     :planning
   }
 
-  after.phase == phase and after.tide == before.tide + if phase is :planning { 1 } else { 0 }
+  after.phase == phase
+    and if phase is :planning {
+      after.tide == before.tide + 1 and has_next_weather(before, after)
+    } else {
+      after.tide == before.tide
+    }
 }
