@@ -47,7 +47,6 @@ pub fn Pool.new(edit rng: Rng) -> Pool {
 }
 
 pub fn Pool.at(self, place: Place) -> Patch { @patches[place.index()] }
-pub fn Pool.mussels(self) -> Int { @patches.sum(patch => patch.mussels) }
 
 pub fn Pool.open_places(self) -> Size {
   claim result == places.count(place => @at(place).mussels < 6)
