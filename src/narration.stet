@@ -43,6 +43,13 @@ pub fn preview(view: View, plan: Plan) -> Text {
     }
   }
 
+  "{text}.\n{outcomes(view, plan, meal)}"
+}
+
+// Says what would follow from each way that the wave may go. The meal is none if it can't be
+// foreseen.
+fn outcomes(view: View, plan: Plan, meal: Int?) -> Text {
+  place = plan.place_from(view.place)
   grip = view.body.grip(plan.prying())
   wave = view.wave_at(place)
   verdict = if grip >= wave.most {
@@ -53,7 +60,7 @@ pub fn preview(view: View, plan: Plan) -> Text {
     "you WILL be torn off"
   }
 
-  text.add(".\n  Grip {grip} against a wave of {range_text(wave)}: {verdict}.\n")
+  var text = "  Grip {grip} against a wave of {range_text(wave)}: {verdict}.\n"
   if grip >= wave.least {
     uses = spending(view, plan, meal else 0, holds: true)
     if meal is none {
