@@ -5,7 +5,9 @@ SPEC.md is a brief, so every number in the game is ours. These readings of it co
 - **May stored food pay for regrowth?** Yes. It was eaten, and the arms are the pantry. The starfish arrives having eaten one meal, which is counted like any other.
 - **What is the lasting price of shedding?** A scar. Each time an arm is shed, the most that it can regrow to falls by one, for good.
 - **Does a life end?** It lasts one year of 36 tides at most, in one sitting. Nothing is saved, and the diary is printed.
-- **May the count of young hint at the blind sides?** For now, yes. Young settle in the whole pool, so a player who spawns can work out how many blind places are choked. That bends rule 6.
+- **May the count of young hint at the blind sides?** For now, yes. Young settle in the whole pool, so a player who spawns can work out how many blind places are choked. That bends rule 6. The alternative is to keep the count back until the last page.
+- **Should a hunt that takes no mussels hold them back?** For now, yes: any hunt restarts that bed's growth, even one for other prey or one that finds nothing. The alternative is to count only a hunt that opens a mussel.
+- **Should a length that has just regrown help against that tide's gull?** For now, yes, since the gull comes after the food is divided. The alternative is to use the grip that met the wave.
 
 ## Rules that must always hold
 1. A shed arm takes exactly its own reserves with it. My other arms keep all that they had, and the shed one never grows as long again.
@@ -24,8 +26,9 @@ The game's `help` (src/help.txt) gives the costs and yields. These are the rules
 - A preview gives the food and the gull's odds for holding on, for being torn off, or for both if the wave may go either way.
 - A plan lasts one tide, and a later order replaces an earlier one of its kind.
 - A grip that equals the wave holds. A starfish that's torn off lands on the floor of that side, and its hunt doesn't count. It still regrows and spawns as planned, and meets the gull where it lands.
-- Any hunt holds that place's mussels back and restarts their growth, even one for other prey or one that finds nothing.
+- A bed's neighbors are the places one step away. Any that's choked after the meal doubles its growth, and a second adds nothing.
 - A gull holds the two remaining arms nearest its side. Clinging works with odds of 30% plus 2% for each length of the arms that weren't prying, as they are after that tide's regrowth or hunger, and is otherwise fatal.
+- When arms tie as the nearest, the fullest or the longest, the earlier letter is taken. So gulls hold arms a and b more often than d and e.
 - Answering a gull leaves the young, the count of hungry tides, the place and the pool alone.
 - A hungry tide spends whatever food there is on living, without saying how much. Hunger shortens the longest arm without scarring it.
 - A preview or a gull's offer says so if the choice kills, and the choice is still allowed.
