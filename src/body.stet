@@ -138,7 +138,11 @@ pub fn Body.digest(edit self, meal: Size, prying: [Side], budget: Budget) -> Dig
   }
 
   // Hunger takes one length, from an arm that's as long as any.
-  claim if result.went_hungry { @size() == max((old self).size() - 1, 0) }
+  claim if result.went_hungry {
+    @size() == max((old self).size() - 1, 0)
+      and every side: Side { @arm(side).length <= (old self).arm(side).length }
+  }
+
   claim every side: Side {
     if @arm(side).length < (old self).arm(side).length {
       every arm in old @arms { arm.length <= (old self).arm(side).length }
