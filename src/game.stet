@@ -8,7 +8,7 @@ import ./place { Place, Prey, food_in, places }
 import ./plan { Plan }
 import ./pool { Pool, has_settled, has_spread }
 import ./side { Side }
-import ./weather { Tide, Weather, last_tide, season_of, tides_to_moon }
+import ./weather { Tide, Weather, Year, last_tide, season_of, tides_to_moon }
 
 const first_meal_per_arm = 3
 pub const moon_bonus = 3
@@ -22,17 +22,22 @@ pub data Seizure { arms: List<Side>, cling_odds: Int }
 
 pub type Game {
   pub readonly phase: Phase = :planning,
+  pub readonly years: Year,  // How long the life can last.
+  pub readonly year: Year = 1,
   pub readonly tide: Tide = 1,
   pub readonly body: Body,
   pub readonly place: Place,
   pub readonly young: Int = 0,
+  pub readonly earlier_young: Int = 0,  // Those of them that settled before this year.
   pub readonly hungry_tides: Int = 0,
   pool: Pool,
   weather: Weather,
   rng: Rng,
 }
   // Young never come free: one food settles at most three in each of the fifteen places.
-  claim 0 <= @young <= 3 * 15 * @body.ledger.spawned
+  claim 0 <= @earlier_young <= @young <= 3 * 15 * @body.ledger.spawned
+
+  claim @year <= @years
 
   // The forecast for a blind side relies on this.
   claim season_of(@tide).least_swell <= @weather.swell.force <= season_of(@tide).most_swell
@@ -44,7 +49,7 @@ pub type Game {
     :seized(seizure) => can_live(@body, @hungry_tides)
       and not seizure.arms.is_empty()
       and every side in seizure.arms { @body.arm(side).length > 0 }
-    :over(:survived) => can_live(@body, @hungry_tides) and @tide == 36
+    :over(:survived) => can_live(@body, @hungry_tides) and @tide == 36 and @year == @years
     :over(:starved) => @hungry_tides == 3
     :over(:armless) => @body.size() == 0
   }
@@ -53,14 +58,16 @@ spec fn can_live(body: Body, hungry_tides: Int) -> Bool {
   body.size() > 0 and 0 <= hungry_tides < 3
 }
 
-pub fn Game.new(seed: Int) -> Game {
+pub fn Game.new(seed: Int, years: Year = 1) -> Game {
   claim result.body.ledger == Ledger { eaten: 15 }
   claim result.phase is :planning and result.tide == 1 and result.hungry_tides == 0
+  claim result.year == 1 and result.years == years and result.young == 0
 
   var rng = random.new(seed)
   pool = Pool.new(edit rng)
   weather = Weather.draw(edit rng, season_of(1))
   Game {
+    years,
     body: Body.new(first_meal_per_arm),
     place: Place { side: :c, height: :shelf },
     pool,
@@ -194,13 +201,13 @@ pub fn Game.live(edit self, plan: Plan) -> Report {
     == result.digestion.spawned * places_open_after_meal(old @pool, result.place, result.caught)
       * if old @tide % 6 == 0 { 3 } else { 1 }
 
-  claim @young == old @young + result.young
+  claim @young == old @young + result.young and @years == old @years
 
   // Only hungry tides in a row count. The tide ends, unless a gull strikes a living starfish.
   claim @hungry_tides == if food < living { old @hungry_tides + 1 } else { 0 }
   claim if can_live(@body, @hungry_tides) and (old @weather).strike_at(@place) is not none {
     @phase is :seized(_)
-      and @tide == old @tide
+      and is_same_tide(old self, self)
       and @weather == old @weather
       and identical(@rng, old @rng)
   } else {
@@ -246,7 +253,7 @@ pub fn Game.live(edit self, plan: Plan) -> Report {
   @phase = if death(@body, @hungry_tides) is none and @weather.strike_at(@place) is some(gull) {
     :seized(seize(@body, gull, prying))
   } else {
-    phase_after(@tide, @body, @hungry_tides)
+    phase_after(@tide, @years - @year, @body, @hungry_tides)
   }
 
   @start_tide_if_due()
@@ -340,7 +347,7 @@ pub fn Game.shed(edit self, side: Side) -> Int {
   claim leaves_the_rest_alone(old self, self)
 
   food = @body.shed(side)
-  @phase = phase_after(@tide, @body, @hungry_tides)
+  @phase = phase_after(@tide, @years - @year, @body, @hungry_tides)
   @start_tide_if_due()
   food
 }
@@ -352,12 +359,17 @@ pub fn Game.cling(edit self) -> Bool {
   claim if result {
     has_ended_tide(old self, self)
   } else {
-    @phase == :over(:eaten) and @tide == old @tide
+    @phase == :over(:eaten) and is_same_tide(old self, self)
   }
 
   :seized(seizure) = @phase else panic("only a seized starfish clings")
   escapes = @weather.cling_roll < seizure.cling_odds
-  @phase = if escapes { phase_after(@tide, @body, @hungry_tides) } else { :over(:eaten) }
+  @phase = if escapes {
+    phase_after(@tide, @years - @year, @body, @hungry_tides)
+  } else {
+    :over(:eaten)
+  }
+
   @start_tide_if_due()
   escapes
 }
@@ -365,8 +377,8 @@ pub fn Game.cling(edit self) -> Bool {
 // Answering a gull may change only the body and the passing of time. That leaves the young, the
 // hungry tides, the place and the pool, and any field that's added later.
 spec fn leaves_the_rest_alone(before: Game, after: Game) -> Bool {
-  Game { body, phase, tide, weather, rng, .. } = after
-  identical(after, Game { ..before, body, phase, tide, weather, rng })
+  Game { body, phase, year, tide, earlier_young, weather, rng, .. } = after
+  identical(after, Game { ..before, body, phase, year, tide, earlier_young, weather, rng })
 }
 
 pub fn death(body: Body, hungry_tides: Int) -> Ending? {
@@ -374,19 +386,31 @@ pub fn death(body: Body, hungry_tides: Int) -> Ending? {
 }
 
 // Returns what follows this tide, once no gull has hold of the starfish.
-fn phase_after(tide: Tide, body: Body, hungry_tides: Int) -> Phase {
+fn phase_after(tide: Tide, years_left: Int, body: Body, hungry_tides: Int) -> Phase {
   if death(body, hungry_tides) is some(ending) { return :over(ending) }
-  if tide == last_tide { :over(:survived) } else { :planning }
+  if tide == last_tide and years_left == 0 { :over(:survived) } else { :planning }
 }
 
 fn Game.start_tide_if_due(edit self) {
-  claim identical(self, Game { ..old self, tide: @tide, weather: @weather, rng: @rng })
-  claim @phase is :planning or @weather == old @weather
-  claim @tide == old @tide + if @phase is :planning { 1 } else { 0 }
-  claim if @phase is :planning { has_next_weather(old self, self) }
+  require @phase is not :planning or @tide < last_tide or @year < @years
+
+  // Not even a new year gives anything back, to the body or to the pool.
+  claim @body == old @body and @phase == old @phase and leaves_the_rest_alone(old self, self)
+  claim if @phase is :planning {
+    is_next_tide(old self, self) and has_next_weather(old self, self)
+  } else {
+    identical(self, old self)
+  }
 
   if @phase is not :planning { return }
-  @tide += 1
+  if @tide == last_tide {
+    @year += 1
+    @tide = 1
+    @earlier_young = @young
+  } else {
+    @tide += 1
+  }
+
   (weather, rng) = next_weather(@rng, @tide)
   @weather = weather
   @rng = rng
@@ -408,7 +432,7 @@ spec fn has_ended_tide(before: Game, after: Game) -> Bool {
     :over(:armless)
   } else if after.hungry_tides == 3 {
     :over(:starved)
-  } else if before.tide == 36 {
+  } else if before.tide == 36 and before.year == before.years {
     :over(:survived)
   } else {
     :planning
@@ -416,8 +440,25 @@ spec fn has_ended_tide(before: Game, after: Game) -> Bool {
 
   after.phase == phase
     and if phase is :planning {
-      after.tide == before.tide + 1 and has_next_weather(before, after)
+      is_next_tide(before, after) and has_next_weather(before, after)
     } else {
-      after.tide == before.tide
+      is_same_tide(before, after)
     }
+}
+
+spec fn is_same_tide(before: Game, after: Game) -> Bool {
+  after.tide == before.tide and is_same_year(before, after)
+}
+
+spec fn is_same_year(before: Game, after: Game) -> Bool {
+  after.year == before.year and after.earlier_young == before.earlier_young
+}
+
+// Tide 36 is followed by the first of a new year.
+spec fn is_next_tide(before: Game, after: Game) -> Bool {
+  if before.tide == 36 {
+    after.tide == 1 and after.year == before.year + 1 and after.earlier_young == after.young
+  } else {
+    after.tide == before.tide + 1 and is_same_year(before, after)
+  }
 }

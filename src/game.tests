@@ -143,6 +143,66 @@ test "escaping a gull on the last tide is surviving" {
   expect game.phase == :over(:survived) and game.tide == 36
 }
 
+test "tide 36 leads to a new summer, which gives nothing back" {
+  var game = Game { ..before_wave(calm), years: 3, tide: 36, hungry_tides: 1 }
+  _ = game.body.shed(:a)
+  _ = game.body.digest(0, [], Budget { living: 12 })
+  var last_year = Game { ..game, year: 3 }
+  _ = game.live(Plan { destination: c3 })
+  _ = last_year.live(Plan { destination: c3 })
+
+  expect game.phase is :planning and game.year == 2 and game.tide == 1
+  expect last_year.phase == :over(:survived) and last_year.year == 3
+  expect game.body == last_year.body and game.pool == last_year.pool
+  expect game.body.arm(:a).limit == 4 and game.hungry_tides == 2 and game.place == c3
+}
+
+test "a new year waits for the gull to be answered" {
+  var game = Game { ..before_wave(calm), years: 2, tide: 36 }
+  game.weather.gull = :b
+  _ = game.live(Plan { ..pry_on_rim, spawn: :up_to(1) })
+  expect game.phase is :seized(_) and game.year == 1 and game.earlier_young == 0
+
+  if each(true, false) { _ = game.shed(:a) } else { _ = game.cling() }
+  expect game.phase is :planning and game.year == 2 and game.tide == 1
+  expect game.young == 45 and game.earlier_young == 45
+}
+
+test "a death on tide 36 ends a life that had years to come" {
+  var eaten = Game { ..seized_game(99), years: 2, tide: 36 }
+  _ = eaten.cling()
+  expect eaten.phase == :over(:eaten) and eaten.year == 1 and eaten.tide == 36
+
+  var starved = Game { ..before_wave(calm), years: 2, tide: 36, hungry_tides: 2, body: Body.new(0) }
+  _ = starved.live(Plan {})
+  expect starved.phase == :over(:starved) and starved.year == 1 and starved.tide == 36
+}
+
+// Returns the weather of each tide that a life could last.
+fn weather_of_life(seed: Int, years: Year) -> List<Weather> {
+  var game = Game.new(seed, years)
+  var tides: List<Weather> = [game.weather]
+  for _ in 1..36 * years {
+    game.start_tide_if_due()
+    tides.push(game.weather)
+  }
+
+  tides
+}
+
+test "each year has new weather, which doesn't depend on the life's length" (
+  seed: u32,
+  years: Year,
+) {
+  longest = weather_of_life(seed, 5)
+  expect weather_of_life(seed, years) == longest[..36 * years]
+  for later in 1..5 {
+    for earlier in 0..later {
+      expect longest[36 * later..][..36] != longest[36 * earlier..][..36]
+    }
+  }
+}
+
 test "answering a gull leaves the young, the hunger, the place and the pool alone" {
   var game = before_wave(calm)
   _ = game.live(Plan { spawn: :all })

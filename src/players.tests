@@ -108,7 +108,7 @@ test "each kind of care pays for itself" {
 }
 
 test "a seed brings the same weather however it's played" (seed: u32, other: Player) {
-  var game = Game.new(seed), other_game = Game.new(seed)
+  var game = Game.new(seed, years: 2), other_game = Game.new(seed, years: 2)
   while game.phase is :planning and other_game.phase is :planning {
     expect game.tide == other_game.tide and game.whole_weather() == other_game.whole_weather()
     Player {}.play_tide(edit game)

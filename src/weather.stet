@@ -6,9 +6,11 @@ import ./side { Side, side_count }
 const season_tides = 9
 const moon_tides = 6
 pub const last_tide = 4 * season_tides
+pub const max_years = 5
 pub const max_surge = 3
 
 pub type Tide = Int where 1 <= it <= last_tide
+pub type Year = Int where 1 <= it <= max_years
 pub type Percent = Int where 0 <= it <= 100
 pub type Roll = Int where 0 <= it < 100
 
@@ -55,8 +57,8 @@ table exposure(height: Height, distance: Int) -> Percent {
   :floor | _ => 0
 }
 
-// All of a tide's luck is drawn at once, so a seed brings the same year however it's played. An arm
-// can sense the swell and the gull, but never the surge or the rolls.
+// All of a tide's luck is drawn at once, so a seed brings the same years however it's played. An
+// arm can sense the swell and the gull, but never the surge or the rolls.
 pub data Weather {
   swell: Swell,
   gull: Side? = none,
