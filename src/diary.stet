@@ -6,7 +6,7 @@ import ./place { Height, Place, place_count, places }
 import ./pool { Patch, Pool }
 import ./senses { View }
 import ./side { Side }
-import ./weather { Tide, ends_season, season_of, tides_to_moon }
+import ./weather { Tide, Year, ends_season, season_of, tides_to_moon }
 
 pub type Diary {
   pub readonly text: Text,
@@ -15,6 +15,7 @@ pub type Diary {
 
 pub fn Diary.new(view: View) -> Diary {
   var diary = Diary { text: "SHORE DIARY\n" }
+  if view.years > 1 { diary.open_year(view) }
   diary.sketch(
     "A starfish has settled at {view.place.name()}, and had its first meal.",
     view.body,
@@ -76,6 +77,14 @@ pub fn Diary.sketch_if_season_ends(edit self, tide: Tide, view: View) {
   }
 }
 
+pub fn Diary.open_year(edit self, view: View) {
+  @add_paragraph("YEAR {view.year} OF {view.years}\n")
+}
+
+pub fn Diary.close_year(edit self, year: Year, young: Int) {
+  @add_paragraph("Year {year} left {young.with_commas()} young.")
+}
+
 // Writes the last page. With nothing left to decide, it shows the whole pool.
 pub fn Diary.close(edit self, title: Str, body: Body, pool: Pool) {
   @sketch(title, body, place => pool.at(place))
@@ -102,5 +111,7 @@ fn Diary.sketch(edit self, title: Str, body: Body, patch_at: fn(Place) -> Patch?
     lines.push("  {counts.sum().with_noun(prey.name, prey.plural)} seen on the {height.name}")
   }
 
-  @text = "{@text.trim_end()}\n\n{title}\n\n{drawing.beside_star(body, lines)}\n"
+  @add_paragraph("{title}\n\n{drawing.beside_star(body, lines)}")
 }
+
+fn Diary.add_paragraph(edit self, paragraph: Str) { @text = "{@text.trim_end()}\n\n{paragraph}\n" }

@@ -1,11 +1,12 @@
-// five-arms [--seed N]
+// five-arms [--seed N] [--years N]
 //
-// Plays one starfish's year, a line at a time.
+// Plays one starfish's life, a line at a time.
 import cli
 import io
 import ./game { Game }
 import ./senses { sense }
 import ./session { Session }
+import ./weather { Year }
 
 // The pool and the weather reach the player only through the starfish's senses and what happens to
 // it, until the diary's last page shows the whole pool.
@@ -17,19 +18,26 @@ claim never uses Game.live except [Session.respond]
 claim never uses Game.shed except [Session.respond]
 claim never uses Game.cling except [Session.respond]
 
-// Live a year as a tide pool starfish.
+// Live as a tide pool starfish.
 data Options {
-  seed: Int?,  // play the same pool and weather again
+  seed: Int?,    // play the same pool and weather again
+  years: Year?,  // live for 1 to 5 years, and not just one
 }
 
-Options is cli.Cli { seed as "--seed N" }
+Options is cli.Cli { seed as "--seed N", years as "--years N" }
 
 fn main() -> u8 {
   options = cli.read<Options>("five-arms") catch e { return cli.report(e) }
   seed = options.seed else Random.below(1_000_000)
-  play(Session.new(seed)) catch e { return io.report(2, "five-arms: {e}") }
-  Console.print("To live this year again, start with --seed {seed}")
+  years = options.years else 1
+  play(Session.new(seed, years)) catch e { return io.report(2, "five-arms: {e}") }
+  Console.print(closing_hint(seed, years))
   0
+}
+
+fn closing_hint(seed: Int, years: Year) -> Text {
+  if years == 1 { return "To live this year again, start with --seed {seed}" }
+  "To live this life again, start with --seed {seed} --years {years}"
 }
 
 fn play(take session: Session) {

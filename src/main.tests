@@ -40,3 +40,17 @@ test "a game with no seed says which one plays it again" with scenarios {
 test "a wrong option is refused" with scenarios {
   with_game(() => { expect run_command("--seed x").exit_code == 2 })
 }
+
+test "a life lasts from one year to five, and the closing hint names more than one" with scenarios {
+  with_game(() => {
+    for years in ["0", "6", "-1", "two", "1.5"] {
+      refused = run_command("--years {years}")
+      expect refused.exit_code == 2 and refused.stdout == ""
+    }
+
+    one_year = run_command("--seed 1", input: "go\n")
+    expect one_year.stdout.ends_with("To live this year again, start with --seed 1\n")
+    expect run_command("--seed 1 --years 1", input: "go\n") == one_year
+    expect run_command("--seed 1 --years 5").stdout.ends_with("start with --seed 1 --years 5\n")
+  })
+}

@@ -25,7 +25,8 @@ fn heading(view: View) -> Text {
     "moon in {wait.with_noun("tide", "tides")}"
   }
 
-  title = "~~~ Tide {view.tide} of {last_tide}, {season_of(view.tide).name}, {moon} "
+  year = if view.years > 1 { ", year {view.year} of {view.years}" } else { "" }
+  title = "~~~ Tide {view.tide} of {last_tide}, {season_of(view.tide).name}{year}, {moon} "
   title.pad_end(drawing.screen_width, '~') + "\n"
 }
 

@@ -4,14 +4,17 @@ import ./game { Game }
 import ./place { Place, place_count, places }
 import ./pool { Patch }
 import ./side { Side }
-import ./weather { Swell, Tide, max_surge, season_of, strike_odds }
+import ./weather { Swell, Tide, Year, max_surge, season_of, strike_odds }
 
 // Whatever isn't sensed is none.
 pub data View {
+  years: Year,
+  year: Year,
   tide: Tide,
   body: Body,
   place: Place,
   young: Int,
+  earlier_young: Int,
   hungry_tides: Int,
   patches: [Patch?; place_count],
   swell: Swell?,
@@ -38,10 +41,13 @@ pub fn sense(game: Game) -> View {
 
   // The rest is what the starfish knows of itself.
   claim result == View {
+    years: game.years,
+    year: game.year,
     tide: game.tide,
     body: game.body,
     place: game.place,
     young: game.young,
+    earlier_young: game.earlier_young,
     hungry_tides: game.hungry_tides,
     patches: result.patches,
     swell: result.swell,
@@ -59,10 +65,13 @@ pub fn sense(game: Game) -> View {
 
   swell = weather.swell
   View {
+    years: game.years,
+    year: game.year,
     tide: game.tide,
     body: game.body,
     place: game.place,
     young: game.young,
+    earlier_young: game.earlier_young,
     hungry_tides: game.hungry_tides,
     patches,
     swell: if game.body.arm(swell.from).has_eye() { swell } else { none },

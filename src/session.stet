@@ -6,9 +6,9 @@ import ./game { Ending, Game }
 import ./narration
 import ./plan { Plan }
 import ./screen
-import ./senses { sense }
+import ./senses { View, sense }
 import ./side { Side }
-import ./weather { Tide }
+import ./weather { Year }
 
 const help: [u8] = embed "help.txt"
 
@@ -24,8 +24,8 @@ const introduction = """
 pub type Session { game: Game, diary: Diary, plan: Plan = Plan {}, has_quit: Bool = false }
 pub data Refusal { message: Text }
 
-pub fn Session.new(seed: Int) -> Session {
-  game = Game.new(seed)
+pub fn Session.new(seed: Int, years: Year = 1) -> Session {
+  game = Game.new(seed, years)
   Session { game, diary: Diary.new(sense(game)) }
 }
 
@@ -106,11 +106,11 @@ fn Session.follow(edit self, orders: [Order], then_go: Bool) -> Text {
     return narration.preview(sense(@game), @plan) + "Add or change an order, or say go.\n"
   }
 
-  tide = @game.tide
+  start = sense(@game)
   report = @game.live(revised)
-  @diary.note_report(tide, @game.body, report)
+  @diary.note_report(start.tide, @game.body, report)
   @plan = Plan {}
-  "{narration.report_text(report)}\n{@carry_on(tide)}"
+  "{narration.report_text(report)}\n{@carry_on(start)}"
 }
 
 fn Session.shed(edit self, side: Side) -> Text {
@@ -119,40 +119,51 @@ fn Session.shed(edit self, side: Side) -> Text {
     fail Refusal { message: "The gull has you by {narration.arm_names(seizure.arms)}." }
   }
 
-  tide = @game.tide
+  start = sense(@game)
   food = @game.shed(side)
-  @diary.note(tide, @game.body, "Shed arm {side.name} to a gull, with {food} food in it.")
-  "You let go of arm {side.name}. The gull flies off with it, and its {food} food.\n\n{@carry_on(tide)}"
+  @diary.note(start.tide, @game.body, "Shed arm {side.name} to a gull, with {food} food in it.")
+  "You let go of arm {side.name}. The gull flies off with it, and its {food} food.\n\n{@carry_on(start)}"
 }
 
 fn Session.cling(edit self) -> Text {
   if @game.phase is not :seized(_) { fail no_gull() }
-  tide = @game.tide
+  start = sense(@game)
   if not @game.cling() {
-    return "You cling, but the gull is stronger.\n\n{@carry_on(tide)}"
+    return "You cling, but the gull is stronger.\n\n{@carry_on(start)}"
   }
 
-  @diary.note(tide, @game.body, "Clung on until a gull gave up.")
-  "You cling. The gull tugs, slips and gives up.\n\n{@carry_on(tide)}"
+  @diary.note(start.tide, @game.body, "Clung on until a gull gave up.")
+  "You cling. The gull tugs, slips and gives up.\n\n{@carry_on(start)}"
 }
 
 fn no_gull() -> Refusal { Refusal { message: "No gull has hold of you." } }
 
 // Writes up the tide that was just played, unless a gull has still to be answered, and shows what
-// comes next.
-fn Session.carry_on(edit self, tide: Tide) -> Text {
+// comes next. `start` is how things stood before the move.
+fn Session.carry_on(edit self, start: View) -> Text {
   if @game.phase is :seized(_) { return @situation() }
   view = sense(@game)
-  @diary.note_pool(tide, view)
+  @diary.note_pool(start.tide, view)
   if @game.phase is :over(ending) { return @last_page(epitaph(ending)) }
-  @diary.sketch_if_season_ends(tide, view)
-  @situation()
+  @diary.sketch_if_season_ends(start.tide, view)
+  if view.year == start.year { return @situation() }
+
+  young = view.young - start.earlier_young
+  @diary.close_year(start.year, young)
+  @diary.open_year(view)
+  "Year {start.year} has left {young.with_commas()} young, and a new summer begins.\n\n{@situation()}"
 }
 
 fn Session.last_page(edit self, farewell: Str) -> Text {
   proved require @is_over()  // This page shows the blind sides too.
 
-  @diary.close("The last page, at tide {@game.tide}.", @game.body, @game.whole_pool())
+  var title = "The last page, at tide {@game.tide}"
+  if @game.years > 1 {
+    @diary.close_year(@game.year, @game.young - @game.earlier_young)
+    title.add(" of year {@game.year}")
+  }
+
+  @diary.close("{title}.", @game.body, @game.whole_pool())
   "{@diary.text}\n{farewell} Young settled: {@game.young.with_commas()}.\n"
 }
 

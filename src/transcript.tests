@@ -157,7 +157,7 @@ fn true_bed(game: Game, place: Place) -> Text {
   (if mussels >= 6 { "M" } else { "m" }).repeat(mussels).pad_end(8, '.')
 }
 
-fn beds_drawn_in(text: Str) -> List<Text> {
+pub fn beds_drawn_in(text: Str) -> List<Text> {
   var beds = List<Text>()
   for word in text.words() {
     bed = word.trim_prefix("[").trim_suffix("]")

@@ -1,0 +1,110 @@
+// Lives of several years, read as a player would read them.
+import ./session { Session }
+import ./transcript { beds_drawn_in }
+import ./weather { Year }
+
+// With seed 1, these moves survive a year and leave 4,806 young.
+pub const first_year = """
+  crawl c1, pry mussels abc, go
+  shed a
+  crawl c1, pry mussels b, regrow a, go
+  crawl b1, pry mussels bc, regrow a, go
+  shed b
+  crawl b1, pry mussels c, regrow ab, go
+  crawl a1, pry mussels cd, regrow ab, go
+  crawl a2, pry mussels cd, regrow b, spawn 18, go
+  crawl a3, pry clams abc, regrow b, go
+  crawl a1, pry mussels cd, go
+  crawl b2, pry mussels cde, go
+  crawl c3, pry clams abc, go
+  crawl b3, pry clams abc, go
+  crawl d3, pry clams abc, spawn 44, go
+  crawl a3, pry clams abc, go
+  crawl a2, pry mussels cde, go
+  crawl e3, pry clams abc, go
+  crawl d3, pry clams abc, go
+  crawl c3, pry clams abc, go
+  crawl b3, pry clams abc, spawn 46, go
+  crawl b3, pry mussels cd, go
+  crawl a3, pry mussels cd, go
+  crawl c3, pry mussels cd, go
+  crawl d3, pry mussels c, go
+  crawl e3, pry mussels c, go
+  crawl d3, pry mussels c, spawn 19, go
+  crawl a3, pry clams abc, go
+  crawl e3, pry mussels cd, go
+  crawl e3, pry mussels c, go
+  crawl b3, pry clams abc, go
+  crawl d3, pry clams abc, go
+  crawl e3, pry clams abc, spawn 31, go
+  crawl e2, pry mussels cde, go
+  shed b
+  crawl e2, pry mussels c, go
+  crawl a2, pry limpets ac, go
+  crawl a3, pry mussels c, go
+  crawl e3, pry mussels c, go
+  crawl e2, pry mussels cd, go
+  """
+
+// Returns the reply to the last line. Any gull that's left waiting gets the first arm it offers.
+fn play(edit session: Session, lines: Str) -> Text {
+  var reply = ""
+  for line in lines.lines() { reply = session.respond(line) }
+  (_, some(offer)) = reply.cut_text("\n  shed ") else return reply
+  reply + session.respond("shed {offer[..1]}")
+}
+
+fn after_first_year(years: Year = 2) -> Session {
+  var session = Session.new(1, years)
+  _ = play(edit session, first_year)
+  session
+}
+
+// Returns the beds on side b, which is every fifth from the second.
+fn side_b(beds: [Text]) -> List<Text> { beds.chunks(5).map(row => row[1]) }
+
+test "the first year leads to a second summer, with the same body and the same blind side" {
+  var session = Session.new(1, years: 2)
+  screen = play(edit session, first_year)
+  expect not session.is_over() and not screen.contains("last page")
+  for text in [
+    "Year 1 has left 4,806 young, and a new summer begins.",
+    "~~~ Tide 1 of 36, summer, year 2 of 2, moon in 5 tides ~",
+    "You're at e2.",
+    "Young 4,806\n",
+    " a   4/4     4/8 ",
+    " b   0/3     0/0 ",
+    " c   5/5     10/10\n",
+    " d   5/5     7/10\n",
+    " e   5/5     0/10\n",
+  ] {
+    expect screen.contains(text)
+  }
+
+  diary = session.respond("diary")
+  (_, some(spring)) = diary.cut_text("The end of spring.") else panic("no sketch of spring")
+  expect side_b(beds_drawn_in(screen)) == ["????????", "????????", "????????"]
+  expect beds_drawn_in(spring) == beds_drawn_in(screen)
+}
+
+test "a life of one year ends after the same moves, and names no year" {
+  var session = Session.new(1)
+  page = play(edit session, first_year)
+  expect session.is_over() and page.contains("The last page, at tide 36.")
+  expect page.ends_with("you're still on the rock. Young settled: 4,806.\n")
+  expect not page.lower_ascii().contains("year 1")
+}
+
+test "the diary names each year and gives its young, even if it's cut short" {
+  var session = after_first_year(3)
+  page = play(edit session, "spawn 1, go\nquit")
+  expect page.lines().filter(line => line.lower_ascii().contains("year")) == [
+    "YEAR 1 OF 3",
+    "Year 1 left 4,806 young.",
+    "YEAR 2 OF 3",
+    "Year 2 left 6 young.",
+    "The last page, at tide 2 of year 2.",
+  ]
+
+  expect page.contains("YEAR 2 OF 3\n\nTide  1  ") and page.ends_with("Young settled: 4,812.\n")
+}
