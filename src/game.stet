@@ -9,6 +9,7 @@ import ./plan { Plan }
 import ./pool { Pool, has_settled, has_spread }
 import ./side { Side }
 import ./weather { Tide, Weather, Year, last_tide, season_of, tides_to_moon }
+import ./yearlings { Yearlings }
 
 const first_meal_per_arm = 3
 pub const moon_bonus = 3
@@ -30,6 +31,7 @@ pub type Game {
   pub readonly young: Int = 0,
   pub readonly earlier_young: Int = 0,  // Those of them that settled before this year.
   pub readonly hungry_tides: Int = 0,
+  pub readonly yearlings: Yearlings = Yearlings.new(),
   pool: Pool,
   weather: Weather,
   rng: Rng,
@@ -62,6 +64,7 @@ pub fn Game.new(seed: Int, years: Year = 1) -> Game {
   claim result.body.ledger == Ledger { eaten: 15 }
   claim result.phase is :planning and result.tide == 1 and result.hungry_tides == 0
   claim result.year == 1 and result.years == years and result.young == 0
+  claim result.earlier_young == 0 and result.yearlings.count() == 0
 
   var rng = random.new(seed)
   pool = Pool.new(edit rng)
@@ -377,8 +380,29 @@ pub fn Game.cling(edit self) -> Bool {
 // Answering a gull may change only the body and the passing of time. That leaves the young, the
 // hungry tides, the place and the pool, and any field that's added later.
 spec fn leaves_the_rest_alone(before: Game, after: Game) -> Bool {
-  Game { body, phase, year, tide, earlier_young, weather, rng, .. } = after
-  identical(after, Game { ..before, body, phase, year, tide, earlier_young, weather, rng })
+  Game { body, phase, year, tide, earlier_young, yearlings, weather, rng, .. } = after
+  identical(after, Game {
+    ..before,
+    body,
+    phase,
+    year,
+    tide,
+    earlier_young,
+    yearlings,
+    weather,
+    rng,
+  })
+}
+
+// Places some waiting yearlings, which is free and takes no tide.
+pub fn Game.settle(edit self, chosen: [Place]) {
+  require @phase is :planning and @yearlings.obstacle(chosen) is none
+
+  claim identical(self, Game { ..old self, yearlings: @yearlings })
+  claim @yearlings.placed == old @yearlings.placed + chosen
+    and @yearlings.waiting == old @yearlings.waiting - chosen.size
+
+  @yearlings.settle(chosen)
 }
 
 pub fn death(body: Body, hungry_tides: Int) -> Ending? {
@@ -406,6 +430,7 @@ fn Game.start_tide_if_due(edit self) {
   if @tide == last_tide {
     @year += 1
     @tide = 1
+    @yearlings = Yearlings.new(@young - @earlier_young)
     @earlier_young = @young
   } else {
     @tide += 1
@@ -451,13 +476,19 @@ spec fn is_same_tide(before: Game, after: Game) -> Bool {
 }
 
 spec fn is_same_year(before: Game, after: Game) -> Bool {
-  after.year == before.year and after.earlier_young == before.earlier_young
+  after.year == before.year
+    and after.earlier_young == before.earlier_young
+    and after.yearlings == before.yearlings
 }
 
-// Tide 36 is followed by the first of a new year.
+// Tide 36 is followed by the first of a new year, whose only yearlings come of the year just ended.
 spec fn is_next_tide(before: Game, after: Game) -> Bool {
   if before.tide == 36 {
-    after.tide == 1 and after.year == before.year + 1 and after.earlier_young == after.young
+    after.tide == 1
+      and after.year == before.year + 1
+      and after.earlier_young == after.young
+      and after.yearlings.placed.is_empty()
+      and after.yearlings.waiting == min((after.young - before.earlier_young) / 1_000, 15)
   } else {
     after.tide == before.tide + 1 and is_same_year(before, after)
   }

@@ -168,6 +168,29 @@ test "a new year waits for the gull to be answered" {
   expect game.young == 45 and game.earlier_young == 45
 }
 
+test "only the year just ended gives yearlings, and the old ones leave" {
+  (young, yearlings) = each((999, 0), (1_999, 1))
+  var game = Game {
+    ..before_wave(calm),
+    years: 3,
+    year: 2,
+    tide: 36,
+    yearlings: Yearlings.new(4_806),
+  }
+
+  _ = game.body.digest(200, [], Budget { living: 0, spawn: 200 })
+  game = Game { ..game, earlier_young: 4_806, young: 4_806 + young }
+  game.settle([c1, c3])
+  _ = game.live(Plan {})
+  expect game.year == 3 and game.young == 4_806 + young
+  expect game.yearlings.waiting == yearlings and game.yearlings.placed.is_empty()
+}
+
+test "the young of tide 36 count toward the yearlings" {
+  var game = Game { ..before_wave(calm), years: 2, tide: 36, body: Body.new(10) }
+  expect game.live(Plan { spawn: :all }).young == 2_160 and game.yearlings.waiting == 2
+}
+
 test "a death on tide 36 ends a life that had years to come" {
   var eaten = Game { ..seized_game(99), years: 2, tide: 36 }
   _ = eaten.cling()
