@@ -134,15 +134,23 @@ pub fn Game.live(edit self, plan: Plan) -> Report {
     result.meal() > 0 or (old @pool).at(result.place).count(hunt.prey) == 0
   }
 
-  // A bed loses just the mussels that were eaten, and spreads wherever there was no hunt.
+  // A bed loses just the mussels that were eaten, and spreads wherever there was no hunt and no
+  // yearling.
   claim every place: Place {
-    if place == result.place and result.caught is not none {
-      @pool.at(place).mussels == bed_after_meal(old @pool, result.place, result.caught, place)
+    if (place == result.place and result.caught is not none) or (old @yearlings).placed.has(place) {
+      @pool.at(place).mussels == bed_after_meals(old self, result.place, result.caught, place)
         and @pool.at(place).spat == 0
     } else {
-      is_crowded = is_crowded_after_meal(old @pool, result.place, result.caught, place)
+      is_crowded = is_crowded_after_meals(old self, result.place, result.caught, place)
       has_spread((old @pool).at(place), @pool.at(place), place.height, is_crowded)
     }
+  }
+
+  // A yearling's bed never grows, and is below 3 only if it was already or the starfish ate there.
+  claim every place in (old @yearlings).placed {
+    bed = (old @pool).at(place).mussels
+    @pool.at(place).mussels <= bed
+      and (@pool.at(place).mussels >= min(bed, 3) or (place == result.place and result.meal() > 0))
   }
 
   // The other prey lose just what was eaten, before they come and go.
@@ -201,7 +209,7 @@ pub fn Game.live(edit self, plan: Plan) -> Report {
 
   // Each food that's spawned settles one young in each open place, or three on every sixth tide.
   claim result.young
-    == result.digestion.spawned * places_open_after_meal(old @pool, result.place, result.caught)
+    == result.digestion.spawned * places_open_after_meals(old self, result.place, result.caught)
       * if old @tide % 6 == 0 { 3 } else { 1 }
 
   claim @young == old @young + result.young and @years == old @years
@@ -236,13 +244,14 @@ pub fn Game.live(edit self, plan: Plan) -> Report {
     none
   }
 
+  @pool.graze(@yearlings.placed)
   meal = caught?.food else 0
   budget = plan.budget(@place, @body.stored() + meal, holds)
   digestion = @body.digest(meal, prying, budget)
 
-  prove @pool.open_places() == places_open_after_meal(old @pool, place, caught) by {
+  prove @pool.open_places() == places_open_after_meals(old self, place, caught) by {
     prove every other: Place {
-      @pool.at(other).mussels == bed_after_meal(old @pool, place, caught, other)
+      @pool.at(other).mussels == bed_after_meals(old self, place, caught, other)
     }
   }
 
@@ -251,7 +260,9 @@ pub fn Game.live(edit self, plan: Plan) -> Report {
   @young += young
   @hungry_tides = if digestion.went_hungry { @hungry_tides + 1 } else { 0 }
   @place = washed_to else place
-  @pool.grow(@tide, if caught is none { none } else { place })
+  var hunted = copy @yearlings.placed
+  if caught is not none { hunted.push(place) }
+  @pool.grow(@tide, hunted)
   proof grip_is_length_left_on_rock(@body, plan)
   @phase = if death(@body, @hungry_tides) is none and @weather.strike_at(@place) is some(gull) {
     :seized(seize(@body, gull, prying))
@@ -273,14 +284,16 @@ proof fn grip_is_length_left_on_rock(body: Body, plan: Plan) {
   claim body.grip(plan.prying()) == length_left_on_rock(body, plan)
 }
 
-spec fn bed_after_meal(before: Pool, hunted: Place, caught: Catch?, place: Place) -> Int {
+// The starfish eats first, and then any yearling there.
+spec fn bed_after_meals(before: Game, hunted: Place, caught: Catch?, place: Place) -> Int {
   eaten = if place == hunted and caught is some(meal) and meal.prey == :mussel {
     meal.count
   } else {
     0
   }
 
-  before.at(place).mussels - eaten
+  left = before.pool.at(place).mussels - eaten
+  if before.yearlings.placed.has(place) and left > 3 { left - 1 } else { left }
 }
 
 spec fn residents_after_meal(before: Pool, hunted: Place, caught: Catch?, place: Place) -> Int {
@@ -293,13 +306,13 @@ spec fn residents_after_meal(before: Pool, hunted: Place, caught: Catch?, place:
   before.at(place).residents - eaten
 }
 
-spec fn places_open_after_meal(before: Pool, hunted: Place, caught: Catch?) -> Int {
-  places.count(place => bed_after_meal(before, hunted, caught, place) < 6)
+spec fn places_open_after_meals(before: Game, hunted: Place, caught: Catch?) -> Int {
+  places.count(place => bed_after_meals(before, hunted, caught, place) < 6)
 }
 
-spec fn is_crowded_after_meal(before: Pool, hunted: Place, caught: Catch?, place: Place) -> Bool {
+spec fn is_crowded_after_meals(before: Game, hunted: Place, caught: Catch?, place: Place) -> Bool {
   places.any(
-    other => other.steps_to(place) == 1 and bed_after_meal(before, hunted, caught, other) >= 6
+    other => other.steps_to(place) == 1 and bed_after_meals(before, hunted, caught, other) >= 6
   )
 }
 

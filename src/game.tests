@@ -1,7 +1,7 @@
 import ./body { Budget }
 import ./narration
 import ./plan { Hunt }
-import ./pool { Patch }
+import ./pool { Bed, Patch }
 import ./senses { sense }
 import ./weather { Swell }
 
@@ -65,6 +65,44 @@ test "young settle after the meal, and before the beds grow" {
   choking.pool.patches[c1.index()] = Patch { mussels: 5, residents: 0, spat: 3 }
   expect choking.live(Plan { spawn: :up_to(1) }).young == 15
   expect choking.live(Plan { spawn: :up_to(1) }).young == 14 and choking.young == 29
+}
+
+// The same, with a yearling at c1 and a bed there that's about to gain a mussel.
+fn with_yearling(force: Size, mussels: Bed) -> Game {
+  var game = Game { ..before_wave(force), years: 2, year: 2, yearlings: Yearlings.new(1_000) }
+  game.settle([c1])
+  game.pool.patches[c1.index()] = Patch { mussels, residents: 0, spat: 3 }
+  game
+}
+
+test "a yearling eats after the starfish, which gets none of its meal" {
+  (bed, left) = each((8, 4), (7, 3), (6, 3), (4, 1))
+  var game = with_yearling(calm, bed)
+  expect game.live(pry_on_rim).caught == Catch { prey: :mussel, count: 3, food: 18 }
+  expect game.body.ledger.eaten == 15 + 18 and game.pool.at(c1).mussels == left
+}
+
+test "a yearling eats and holds its bed back, even if the starfish is torn off" {
+  (bed, left) = each((5, 4), (2, 2))
+  var game = with_yearling(11, bed)
+  expect game.live(pry_on_rim).washed_to == c3
+  expect game.pool.at(c1) == Patch { mussels: left, residents: 0, spat: 0 }
+}
+
+test "choking is judged after the yearlings have eaten" {
+  (bed, young, growth) = each((6, 15, 1), (7, 14, 2))
+  var game = with_yearling(calm, bed)
+  beside = Place { side: :b, height: :rim }
+  game.pool.patches[beside.index()].spat = 0
+  expect game.live(Plan { spawn: :up_to(1) }).young == young and game.pool.at(beside).spat == growth
+}
+
+test "yearlings eat on tide 36 before they leave, and their beds spread again after it" {
+  var game = Game { ..with_yearling(calm, 5), years: 3, tide: 36 }
+  _ = game.live(Plan {})
+  expect game.year == 3 and game.pool.at(c1).mussels == 4 and game.pool.at(c1).spat == 0
+  _ = game.live(Plan {})
+  expect game.pool.at(c1).mussels == 4 and game.pool.at(c1).spat == 1
 }
 
 test "three hungry tides in a row end a life, and a meal starts the count again" {

@@ -4,6 +4,7 @@ import ./place { Height, Place, Prey, place_count, places }
 
 pub const max_bed = 8
 pub const choking_bed = 6  // This many mussels leave no room for anything else.
+const grazed_bed = 3       // A yearling leaves this many mussels alone.
 
 pub type Bed = Int where 0 <= it <= max_bed
 
@@ -78,10 +79,24 @@ pub fn Pool.hunt(edit self, place: Place, prey: Prey, pull: Size) -> Size {
   opened
 }
 
-// Lets the pool grow for one tide.
-pub fn Pool.grow(edit self, tide: Size, hunted: Place?) {
+// Lets the yearling at each of these places eat.
+pub fn Pool.graze(edit self, yearlings: [Place]) {
   claim every place: Place {
-    if hunted == place {
+    before = (old self).at(place)
+    eaten = if yearlings.has(place) and before.mussels > 3 { 1 } else { 0 }
+    @at(place) == Patch { ..before, mussels: before.mussels - eaten }
+  }
+
+  for place in places {
+    edit patch = @patches[place.index()]
+    if yearlings.has(place) and patch.mussels > grazed_bed { patch.mussels -= 1 }
+  }
+}
+
+// Lets the pool grow for one tide.
+pub fn Pool.grow(edit self, tide: Size, hunted: [Place]) {
+  claim every place: Place {
+    if hunted.has(place) {
       @at(place).mussels == (old self).at(place).mussels and @at(place).spat == 0
     } else {
       is_crowded =
@@ -97,7 +112,7 @@ pub fn Pool.grow(edit self, tide: Size, hunted: Place?) {
   before = copy self
   for place in places {
     edit patch = @patches[place.index()]
-    if hunted == place {
+    if hunted.has(place) {
       patch.spat = 0
     } else {
       patch.spread(place.height, before.is_beside_choked_bed(place))
