@@ -9,6 +9,7 @@ pub type Command =
   | plan(orders: List<Order>, then_go: Bool)
   | shed(Side)
   | cling
+  | settle(List<Place>)
   | look
   | diary
   | help
@@ -21,6 +22,7 @@ pub table Mistake | message: Str {
   regrow          | "Name the arms to regrow, as in: regrow c"
   spawn           | "Say how much food to spend, as in: spawn 10, or: spawn all"
   shed            | "Name one arm to shed, as in: shed c"
+  settle          | "On a line of its own, name places from a1 to e3, as in: settle a2 b2"
   early_go        | "Put go at the end of the line."
 }
 
@@ -46,6 +48,7 @@ fn parse_alone(words: [Str]) -> Command? {
       :shed(side)
     }
     ["cling"] => :cling
+    ["settle", ..] => :settle(parse_places(words[1..]) else fail Mistake.settle)
     ["look" | "l"] => :look
     ["diary" | "d"] => :diary
     ["help" | "h" | "?"] => :help
@@ -61,14 +64,24 @@ fn parse_order(words: [Str]) -> Order {
     ["regrow" | "r", ..] => :regrow(parse_arms(words[1..]) else fail Mistake.regrow)
     ["spawn" | "s", ..] => :spawn(parse_spawning(words[1..]) else fail Mistake.spawn)
     ["clear"] => :clear
+    ["settle", ..] => fail Mistake.settle
     else => fail Mistake.unknown
   }
 }
 
 fn parse_place(words: [Str]) -> Place? {
   [name] = words else return none
-  places.first_where(place => place.name() == name)
+  place_named(name)
 }
+
+// Reads one or more places, and keeps any that's repeated.
+fn parse_places(words: [Str]) -> List<Place>? {
+  var named = List<Place>()
+  for name in words { named.push(try place_named(name)) }
+  if named.is_empty() { none } else { named }
+}
+
+fn place_named(name: Str) -> Place? { places.first_where(place => place.name() == name) }
 
 // The start of a prey's name is enough, since no two begin with the same letter.
 fn parse_hunt(words: [Str]) -> Hunt? {

@@ -12,6 +12,7 @@ test "a line holds several orders, in full or for short" {
 
 test "the other commands stand alone" {
   expect parse("shed c") == :shed(:c) and parse("cling") == :cling and parse("?") == :help
+  expect parse("Settle B2 b2") == :settle([b2, b2])
   expect parse("") == :plan([], false)
   expect parse("look, go") fails :unknown
 }
@@ -23,6 +24,7 @@ test "each mistake has its own message" {
   expect parse(each("regrow", "regrow é")) fails :regrow
   expect parse(each("spawn", "spawn -1", "spawn 99999999999999999999")) fails :spawn
   expect parse(each("shed", "shed a b")) fails :shed
+  expect parse(each("settle", "settle a2 f1", "settle a2, b2", "settle a2, go")) fails :settle
   expect parse("go, crawl b2") fails :early_go
 }
 

@@ -77,6 +77,12 @@ pub fn Diary.sketch_if_season_ends(edit self, tide: Tide, view: View) {
   }
 }
 
+// Records that a year's yearlings have gone, whether or not they were placed.
+pub fn Diary.note_leaving(edit self, tide: Tide, body: Body, yearlings: Int) {
+  if yearlings == 0 { return }
+  @note(tide, body, "{yearlings.with_noun("yearling", "yearlings")} left the pool.")
+}
+
 pub fn Diary.open_year(edit self, view: View) {
   @add_paragraph("YEAR {view.year} OF {view.years}\n")
 }

@@ -17,6 +17,7 @@ claim never uses Game.whole_weather except [sense]
 claim never uses Game.live except [Session.respond]
 claim never uses Game.shed except [Session.respond]
 claim never uses Game.cling except [Session.respond]
+claim never uses Game.settle except [Session.respond]
 
 // Live as a tide pool starfish.
 data Options {

@@ -6,6 +6,7 @@ import ./plan { Flaw, Plan, bruising_cost }
 import ./screen { range_text }
 import ./senses { View }
 import ./side { Side }
+import ./yearlings { Obstacle }
 
 pub fn arm_names(sides: [Side]) -> Text {
   "{if sides.size == 1 { "arm" } else { "arms" }} {sides.map(side => side.name).join(", ")}"
@@ -23,6 +24,20 @@ pub fn flaw_text(flaw: Flaw) -> Text {
     :too_weak(prey, pull) => "A {prey.name} takes a pull of {prey.pull}, and that's only {pull}."
     :fully_grown(side) => "Arm {side.name} can't grow any longer."
   }
+}
+
+pub fn obstacle_text(obstacle: Obstacle) -> Text {
+  match obstacle {
+    :named_twice(place) => "You named {place.name()} twice, and a place holds one yearling."
+    :taken(place) => "There's a yearling at {place.name()} already."
+    :too_few(0) => "You have no yearlings waiting."
+    :too_few(waiting) => "You have only {waiting.with_noun("yearling", "yearlings")} waiting."
+  }
+}
+
+pub fn settling_text(chosen: [Place]) -> Text {
+  who = if chosen.size == 1 { "A yearling has" } else { "Yearlings have" }
+  "{who} settled at {chosen.map(place => place.name()).join(", ")}."
 }
 
 // Says what a plan without flaws would come to, as far as the starfish can tell.

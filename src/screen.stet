@@ -39,6 +39,10 @@ fn body_lines(view: View) -> List<Text> {
     "Food {body.stored()}/{body.capacity()}   Grip {body.grip([])}   Crawl {crawling_range(body)}"
   )
   lines.push("Young {view.young.with_commas()}")
+  if view.year > 1 {
+    lines.push("{view.yearlings.waiting.with_noun("yearling", "yearlings")} waiting to settle")
+  }
+
   if view.hungry_tides > 0 {
     lines.push("STARVING: hungry tide {view.hungry_tides} of {fatal_hunger}")
   }
@@ -77,7 +81,8 @@ fn row(label: Str, cell: fn(Side) -> Text) -> Text {
 
 fn bed_cell(view: View, place: Place) -> Text {
   bed = drawing.bed(view.at(place))
-  if place == view.place { "[{bed}]" } else { " {bed}" }
+  mark = if view.yearlings.placed.has(place) { "*" } else { "" }
+  if place == view.place { "[{bed}]{mark}" } else { " {bed} {mark}" }
 }
 
 fn residents_cell(view: View, place: Place) -> Text {

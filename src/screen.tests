@@ -1,6 +1,7 @@
 import ./game { Game }
 import ./senses { sense }
 import ./weather { Swell }
+import ./yearlings { Yearlings }
 
 // Returns a view in which arm d is gone, and nothing can be sensed of the weather.
 fn half_blind_view() -> View {
@@ -34,6 +35,18 @@ test "a blind side is shown as unknown, along with the dangers that may come fro
   expect text.contains("STARVING: hungry tide 1 of 3\n")
   expect text.count("????????") == 3 and text.contains(" 16-29 ?")
   expect text.lines().all(line => line.size < 80)
+}
+
+test "the screen has room for the year and the yearlings, even while starving" {
+  var view = View { ..half_blind_view(), years: 3, year: 2, yearlings: Yearlings.new(4_000) }
+  view.yearlings.settle(Side.all[1..4].map(side => Place { side, height: :shelf }))
+  text = tide_screen(view)
+  expect text.starts_with("~~~ Tide 24 of 36, winter, year 2 of 3, MOON TIDE")
+  expect text.contains("1 yearling waiting to settle\n") and text.contains("STARVING")
+  expect text.contains(
+    "2 shelf        mmm.....     mmm..... *  [mm......]*   ???????? *   m.......\n"
+  )
+  expect text.count("*") == 3 and text.lines().all(line => line.size < 80)
 }
 
 test "the forecast calls the sky empty only when every arm can see it" {

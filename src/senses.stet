@@ -5,6 +5,7 @@ import ./place { Place, place_count, places }
 import ./pool { Patch }
 import ./side { Side }
 import ./weather { Swell, Tide, Year, max_surge, season_of, strike_odds }
+import ./yearlings { Yearlings }
 
 // Whatever isn't sensed is none.
 pub data View {
@@ -16,6 +17,7 @@ pub data View {
   young: Int,
   earlier_young: Int,
   hungry_tides: Int,
+  yearlings: Yearlings,
   patches: [Patch?; place_count],
   swell: Swell?,
   gull: Side?,
@@ -39,7 +41,7 @@ pub fn sense(game: Game) -> View {
     (result.gull == side) == (game.whole_weather().gull == side and sees(game, side))
   }
 
-  // The rest is what the starfish knows of itself.
+  // The rest is what the starfish knows of itself and its young.
   claim result == View {
     years: game.years,
     year: game.year,
@@ -49,6 +51,7 @@ pub fn sense(game: Game) -> View {
     young: game.young,
     earlier_young: game.earlier_young,
     hungry_tides: game.hungry_tides,
+    yearlings: game.yearlings,
     patches: result.patches,
     swell: result.swell,
     gull: result.gull,
@@ -73,6 +76,7 @@ pub fn sense(game: Game) -> View {
     young: game.young,
     earlier_young: game.earlier_young,
     hungry_tides: game.hungry_tides,
+    yearlings: game.yearlings,
     patches,
     swell: if game.body.arm(swell.from).has_eye() { swell } else { none },
     gull: if weather.gull is some(side) and game.body.arm(side).has_eye() { side } else { none },

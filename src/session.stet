@@ -4,6 +4,7 @@ import ./diary { Diary }
 import ./drawing
 import ./game { Ending, Game }
 import ./narration
+import ./place { Place }
 import ./plan { Plan }
 import ./screen
 import ./senses { View, sense }
@@ -47,6 +48,7 @@ pub fn Session.respond(edit self, line: Str) -> Text {
         identical(self, Session { ..old self, plan: command.revise(old @plan, orders) })
       :shed(side) => Game.shed(side: side) returned _
       :cling => Game.cling returned _
+      :settle(chosen) => Game.settle(chosen: chosen) returned _ and @plan == old @plan
       :look | :diary | :help => identical(self, old self)
       :quit => identical(@game, old @game)
     } and @has_quit == (old @has_quit or asked is :quit)
@@ -56,18 +58,22 @@ pub fn Session.respond(edit self, line: Str) -> Text {
   claim before Game.live(start, _) { identical(start, old @game) }
   claim before Game.shed(start, _) { identical(start, old @game) }
   claim before Game.cling(start) { identical(start, old @game) }
+  claim before Game.settle(start, _) { identical(start, old @game) }
 
   // No move is tried on a copy of the game, which would find out what can't be sensed.
-  claim Game.live.calls.size + Game.shed.calls.size + Game.cling.calls.size <= 1
+  claim Game.live.calls.size + Game.shed.calls.size + Game.cling.calls.size + Game.settle.calls.size
+    <= 1
   claim every Game.live(moved, _) returned _ { identical(moved, @game) }
   claim every Game.shed(moved, _) returned _ { identical(moved, @game) }
   claim every Game.cling(moved) returned _ { identical(moved, @game) }
+  claim every Game.settle(moved, _) returned _ { identical(moved, @game) }
 
   parsed = command.parse(line) catch mistake { fail Refusal { message: mistake.message } }
   reply = match parsed {
     :plan(orders, then_go) => @follow(orders, then_go)
     :shed(side) => @shed(side)
     :cling => @cling()
+    :settle(chosen) => @settle(chosen)
     :look => @situation()
     :diary => @diary.text
     :help => help.utf8_lossy()
@@ -87,15 +93,13 @@ spec fn is_allowed(session: Session, asked: Command) -> Bool {
       and command.revise(session.plan, orders).is_possible(game.body, game.place)
     :shed(side) => game.phase is :seized(seizure) and seizure.arms.has(side)
     :cling => game.phase is :seized(_)
+    :settle(chosen) => game.phase is :planning and game.yearlings.can_settle(chosen)
     :look | :diary | :help | :quit => true
   }
 }
 
 fn Session.follow(edit self, orders: [Order], then_go: Bool) -> Text {
-  if @game.phase is not :planning {
-    fail Refusal { message: "The gull won't wait. Shed an arm, or cling." }
-  }
-
+  if @game.phase is not :planning { fail gull_first() }
   revised = command.revise(@plan, orders)
   if revised.flaw(@game.body, @game.place) is some(flaw) {
     fail Refusal { message: narration.flaw_text(flaw) }
@@ -136,6 +140,22 @@ fn Session.cling(edit self) -> Text {
   "You cling. The gull tugs, slips and gives up.\n\n{@carry_on(start)}"
 }
 
+fn Session.settle(edit self, chosen: [Place]) -> Text {
+  if @game.phase is not :planning { fail gull_first() }
+  if @game.yearlings.obstacle(chosen) is some(obstacle) {
+    fail Refusal { message: narration.obstacle_text(obstacle) }
+  }
+
+  @game.settle(chosen)
+  news = narration.settling_text(chosen)
+  @diary.note(@game.tide, @game.body, news)
+  "{news}\n\n{@situation()}"
+}
+
+fn gull_first() -> Refusal {
+  Refusal { message: "The gull won't wait. Shed an arm, or cling." }
+}
+
 fn no_gull() -> Refusal { Refusal { message: "No gull has hold of you." } }
 
 // Writes up the tide that was just played, unless a gull has still to be answered, and shows what
@@ -144,6 +164,10 @@ fn Session.carry_on(edit self, start: View) -> Text {
   if @game.phase is :seized(_) { return @situation() }
   view = sense(@game)
   @diary.note_pool(start.tide, view)
+  if view.year > start.year or @game.phase == :over(:survived) {
+    @diary.note_leaving(start.tide, view.body, start.yearlings.count())
+  }
+
   if @game.phase is :over(ending) { return @last_page(epitaph(ending)) }
   @diary.sketch_if_season_ends(start.tide, view)
   if view.year == start.year { return @situation() }

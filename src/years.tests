@@ -1,5 +1,5 @@
 // Lives of several years, read as a player would read them.
-import ./session { Session }
+import ./session { Refusal, Session }
 import ./transcript { beds_drawn_in }
 import ./weather { Year }
 
@@ -72,6 +72,7 @@ test "the first year leads to a second summer, with the same body and the same b
     "~~~ Tide 1 of 36, summer, year 2 of 2, moon in 5 tides ~",
     "You're at e2.",
     "Young 4,806\n",
+    "4 yearlings waiting",
     " a   4/4     4/8 ",
     " b   0/3     0/0 ",
     " c   5/5     10/10\n",
@@ -107,4 +108,61 @@ test "the diary names each year and gives its young, even if it's cut short" {
   ]
 
   expect page.contains("YEAR 2 OF 3\n\nTide  1  ") and page.ends_with("Young settled: 4,812.\n")
+}
+
+fn refusal(edit session: Session, line: Str) -> Text? {
+  _ = session.respond(line) catch Refusal { message } { return message }
+  none
+}
+
+test "a settle line is refused as a whole" {
+  var session = after_first_year()
+  usage = "On a line of its own, name places from a1 to e3, as in: settle a2 b2"
+  expect refusal(edit session, "settle") == usage and refusal(edit session, "settle a2 f1") == usage
+  expect refusal(edit session, "settle a2 a2")
+    == "You named a2 twice, and a place holds one yearling."
+  expect refusal(edit session, "settle a1 b1 c1 d1 e1") == "You have only 4 yearlings waiting."
+  expect session.respond("look").contains("4 yearlings waiting")
+
+  expect session.respond("settle a2").starts_with("A yearling has settled at a2.\n")
+  expect refusal(edit session, "settle b2 a2") == "There's a yearling at a2 already."
+  screen = session.respond("look")
+  expect screen.contains("3 yearlings waiting") and screen.count("*") == 1
+}
+
+test "nobody settles in the first year" {
+  var session = Session.new(1, years: each(1, 2))
+  expect refusal(edit session, "settle a2") == "You have no yearlings waiting."
+}
+
+test "nobody settles while a gull has hold" {
+  var session = after_first_year()
+  _ = session.respond("crawl e1, pry mussels c, go")
+  while not session.respond("look").contains("GULL") { _ = session.respond("pry mussels c, go") }
+  expect refusal(edit session, "settle a2") == "The gull won't wait. Shed an arm, or cling."
+}
+
+test "yearlings clear room for the young, and feed nobody else" {
+  var session = after_first_year()
+  screen = session.respond("settle a2 b2 d3 e2")
+  expect screen.count("*") == 4 and screen.contains("???????? *") and screen.contains("Tide 1 of")
+  expect play(edit session, "spawn 5, go").contains(" 30 young find room")
+  expect play(edit session, "spawn 5, go").contains(" 35 young find room")
+
+  diary = session.respond("quit")
+  expect diary.contains("Tide  1  a4 b0 c5 d5 e5  Yearlings have settled at a2, b2, d3, e2.\n")
+  expect diary.contains("Of 348 food eaten") and diary.ends_with("Young settled: 4,871.\n")
+  expect beds_drawn_in(diary).last_items(15).map(bed => 8 - bed.count("."))
+    == [8, 8, 8, 8, 8, 5, 6, 8, 8, 3, 1, 3, 4, 3, 0]
+}
+
+test "settling keeps the plan, and a yearling's thin bed stays as it is" {
+  var session = after_first_year()
+  expect play(edit session, "pry mussels c\nsettle e2\ngo")
+    .contains("You pry open 1 mussel, and slide your stomach in: 4 food.")
+
+  for _ in 0..6 {
+    expect session.respond("look").contains("[mm......]*")
+    _ = play(edit session, "go")
+  }
 }
