@@ -7,20 +7,22 @@ import ./players { Player }
 import ./senses { sense }
 import ./session { Session }
 import ./side { Side }
+import ./weather { Year }
 
 // One move: its reply, what it added to the diary, and how things really stood afterward.
-data Turn { tide: Int, reply: Text, entries: Text, game: Game }
+pub data Turn { year: Int, tide: Int, line: Text, reply: Text, entries: Text, game: Game }
 
 // Makes the same moves in a session and in a bare game, until the life ends.
-fn play_life(seed: Int) -> List<Turn> {
-  var rng = random.new(seed), session = Session.new(seed), game = Game.new(seed)
+pub fn play_life(seed: Int, years: Year = 1) -> List<Turn> {
+  var rng = random.new(seed), session = Session.new(seed, years), game = Game.new(seed, years)
   var turns = List<Turn>()
-  lapse_odds = rng.below(50)
+  lapse_odds = rng.below(50) / (years * years)  // A long life takes more care.
   while game.phase is not :over(_) {
-    tide = game.tide
+    (year, tide) = (game.year, game.tide)
     written = session.respond("diary").trim_end().size
-    reply = session.respond(make_move(edit game, edit rng, lapse_odds))
-    turns.push(Turn { tide, reply, entries: session.respond("diary")[written..], game })
+    line = make_move(edit game, edit rng, lapse_odds)
+    reply = session.respond(line)
+    turns.push(Turn { year, tide, line, reply, entries: session.respond("diary")[written..], game })
   }
 
   expect session.is_over()
@@ -39,6 +41,13 @@ fn make_move(edit game: Game, edit rng: Rng, lapse_odds: Int) -> Text {
     side = seizure.arms[rng.below(seizure.arms.size)]
     _ = game.shed(side)
     return "shed {side.name}"
+  }
+
+  if game.yearlings.waiting > 0 and rng.below(9) == 0 {
+    free = places.filter(place => not game.yearlings.placed.has(place))
+    chosen = rng.sample(free, rng.between(1, game.yearlings.waiting))
+    game.settle(chosen)
+    return "settle {chosen.map(place => place.name()).join(" ")}"
   }
 
   plan = if lapses { rash_plan(game, edit rng) } else { Player {}.choose(sense(game)) }
@@ -83,6 +92,13 @@ test "these lives meet all that can be reported" {
   }
 }
 
+test "long lives meet yearlings, their leaving and a fifth year" {
+  text = List.filled_by(10, seed => play_life(seed, 5).map(turn => turn.entries).join("")).join("")
+  for event in ["Yearlings have settled", "yearlings left the pool", "Year 5 left"] {
+    expect text.contains(event)
+  }
+}
+
 // The books that a player could keep from what they're told.
 data Books {
   eaten: Int = 15,
@@ -117,9 +133,12 @@ fn number_before(text: Str, phrase: Str) -> Int {
   word.replace(",", "").to_int() else panic("no number before '{phrase}' in: {text}")
 }
 
-test "the screen and the last accounts add up to what was told tide by tide" (seed: u32) {
+test "the screen and the last accounts add up to what was told tide by tide" (
+  seed: u32,
+  years: Year,
+) {
   var books = Books {}
-  for turn in play_life(seed) {
+  for turn in play_life(seed, years) {
     books.enter(turn.reply)
     young = books.young.with_commas()
     match turn.game.phase {
@@ -160,20 +179,24 @@ fn true_bed(game: Game, place: Place) -> Text {
 pub fn beds_drawn_in(text: Str) -> List<Text> {
   var beds = List<Text>()
   for word in text.words() {
-    bed = word.trim_prefix("[").trim_suffix("]")
+    bed = word.trim_prefix("[").trim_suffix("*").trim_suffix("]")
     if bed.size == 8 and bed.bytes.all(cell => "mM.?".has(cell)) { beds.push(bed) }
   }
 
   beds
 }
 
-test "the map and the diary show just the sensed beds, until the last page" (seed: u32) {
-  for turn in play_life(seed) {
+test "the map and the diary show just the sensed beds, until the last page" (
+  seed: u32,
+  years: Year,
+) {
+  for turn in play_life(seed, years) {
     Turn { game, entries, .. } = turn
     match game.phase {
       :planning => {
         expect beds_drawn_in(turn.reply) == sensed_beds(game)
-        expect beds_drawn_in(entries) == if turn.tide % 9 == 0 { sensed_beds(game) } else { [] }
+        ends_season = turn.tide % 9 == 0 and game.tide != turn.tide
+        expect beds_drawn_in(entries) == if ends_season { sensed_beds(game) } else { [] }
       }
       :seized(_) => expect beds_drawn_in(turn.reply + entries).is_empty()
       :over(_) => expect beds_drawn_in(entries) == places.map(place => true_bed(game, place))
@@ -195,8 +218,11 @@ fn Turn.notes(self) -> List<Text> {
   notes
 }
 
-test "the diary notes each event that was told, on the tide that it happened" (seed: u32) {
-  for turn in play_life(seed) {
+test "the diary notes each event that was told, on the tide that it happened" (
+  seed: u32,
+  years: Year,
+) {
+  for turn in play_life(seed, years) {
     (news, _) = turn.reply.cut_text("\n\n")
     notes = turn.notes().join("\n")
     wave = number_before(news, " breaks over")
@@ -212,9 +238,12 @@ test "the diary notes each event that was told, on the tide that it happened" (s
   }
 }
 
-test "the diary notes a bed choking or clearing as soon as it's sensed, and no sooner" (seed: u32) {
+test "the diary notes a bed choking or clearing as soon as it's sensed, and no sooner" (
+  seed: u32,
+  years: Year,
+) {
   var was_choked = [false; 15]
-  for turn in play_life(seed) {
+  for turn in play_life(seed, years) {
     Turn { game, .. } = turn
     notes = turn.notes().filter(note => note.contains("choked") or note.contains("Room again"))
     for index, place in places {
@@ -224,6 +253,48 @@ test "the diary notes a bed choking or clearing as soon as it's sensed, and no s
       note = notes.first_where(note => note.contains(place.name()))
       expect note?.contains("choked") == if is_news { is_choked } else { none }
       if is_news { was_choked[index] = is_choked }
+    }
+  }
+}
+
+// Returns the places that the map marks as having a yearling.
+fn marked_places(screen: Str) -> List<Place> {
+  places.filter(place => {
+    label = "{place.height.number} {place.height.name} "
+    row = screen.lines().first_where(line => line.starts_with(label)) else panic("no map")
+    row.get(24 + 13 * Int(place.side)) == '*'
+  })
+}
+
+test "each year's young and yearlings are what a player could count" (seed: u32, years: Year) {
+  var young = 0, waiting = 0, placed = List<Text>()
+  for turn in play_life(seed, years) {
+    Turn { year, game, reply, entries, .. } = turn
+    young += number_before(reply.cut_text("\n\n").0, " young find")
+    if turn.line.strip_prefix("settle ") is some(names) {
+      for name in names.words() {
+        expect turn.notes().join("").contains(name)
+        placed.push(name)
+        waiting -= 1
+      }
+    }
+
+    has_survived_year = game.year > year or game.phase == :over(:survived)
+    expect number_before(entries.replace("yearlings", "yearling"), " yearling left the pool.")
+      == if has_survived_year { waiting + placed.size } else { 0 }
+    expect entries.contains("Year {year} left {young.with_commas()} young.")
+      == (years > 1 and (has_survived_year or game.phase is :over(_)))
+
+    if has_survived_year {
+      waiting = min(young / 1_000, 15)
+      placed.clear()
+      young = 0
+    }
+
+    if game.phase is :planning {
+      expect reply.contains(", year {game.year} of {years},") == (years > 1)
+      expect number_before(reply.replace("yearlings", "yearling"), " yearling waiting") == waiting
+      expect marked_places(reply).map(place => place.name()).sorted() == placed.sorted()
     }
   }
 }
