@@ -1,4 +1,5 @@
 // The starfish's body: five arms, each with its own length, eye and store of food.
+import bytes { Bytes }
 import ./side { Side, side_count }
 
 pub const full_length = 5
@@ -15,6 +16,8 @@ pub type Arm {
   pub readonly food: Store,
 }
   claim @length <= @limit and @food <= @length * food_per_length
+
+pub Arm is Bytes
 
 pub fn Arm.capacity(self) -> Store { @length * food_per_length }
 pub fn Arm.has_eye(self) -> Bool { @length >= eye_length }
@@ -50,6 +53,8 @@ pub type Body {
   // Every length that has come back was paid for.
   claim @ledger.regrown
     == regrowth_cost * (@arms.sum(arm => arm.length) + @length_lost - side_count * full_length)
+
+pub Body is Bytes
 
 // Makes a whole body that has just eaten this much for each arm.
 pub fn Body.new(share: Store) -> Body {

@@ -1,4 +1,5 @@
 // The shore diary, which records the body's changing shape and the pool that changes around it.
+import bytes { Bytes }
 import ./body { Body, Ledger, eye_length }
 import ./drawing
 import ./game { Report }
@@ -12,6 +13,8 @@ pub type Diary {
   pub readonly text: Text,
   was_choked: [Bool; place_count] = [false; place_count],  // As each place was last sensed.
 }
+
+pub Diary is Bytes
 
 pub fn Diary.new(view: View) -> Diary {
   var diary = Diary { text: "SHORE DIARY\n" }

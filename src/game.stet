@@ -1,4 +1,5 @@
 // One starfish's life, a tide at a time.
+import bytes { Bytes }
 import random { Rng }
 import ./body {
   Body, Digestion, Ledger, is_drawn_from_fullest, is_due_to_grow, is_filled_in_order,
@@ -55,6 +56,8 @@ pub type Game {
     :over(:starved) => @hungry_tides == 3
     :over(:armless) => @body.size() == 0
   }
+
+pub Game is Bytes
 
 spec fn can_live(body: Body, hungry_tides: Int) -> Bool {
   body.size() > 0 and 0 <= hungry_tides < 3

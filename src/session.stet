@@ -6,6 +6,7 @@ import ./game { Ending, Game }
 import ./narration
 import ./place { Place }
 import ./plan { Plan }
+import ./save { Save }
 import ./screen
 import ./senses { View, sense }
 import ./side { Side }
@@ -22,16 +23,38 @@ const introduction = """
   Type help for the rules. To begin, try: pry limpets a b
   """
 
-pub type Session { game: Game, diary: Diary, plan: Plan = Plan {}, has_quit: Bool = false }
+pub type Session {
+  seed: Int,
+  game: Game,
+  diary: Diary,
+  plan: Plan = Plan {},
+  has_quit: Bool = false,
+}
+
 pub data Refusal { message: Text }
 
 pub fn Session.new(seed: Int, years: Year = 1) -> Session {
   game = Game.new(seed, years)
-  Session { game, diary: Diary.new(sense(game)) }
+  Session { seed, game, diary: Diary.new(sense(game)) }
+}
+
+pub fn Session.to_save(self) -> Save { Save { seed: @seed, game: @game, diary: @diary } }
+
+pub fn Session.resume(take saved: Save) -> Session {
+  Save { seed, game, diary } = take saved
+  Session { seed, game, diary }
+}
+
+// A life that's taken up is the one that was put down, apart from its plan.
+pub proof fn resumes_as_it_was(session: Session) {
+  require not session.has_quit
+
+  claim identical(Session.resume(session.to_save()), Session { ..session, plan: Plan {} })
 }
 
 pub fn Session.is_over(self) -> Bool { @has_quit or @game.phase is :over(_) }
 pub fn Session.opening(self) -> Text { "{introduction}\n\n{@situation()}" }
+pub fn Session.reopening(self) -> Text { drawing.wrap(@situation()) }
 
 pub fn Session.respond(edit self, line: Str) -> Text {
   // A line that's refused changes nothing, even if it began with orders that were good.
@@ -188,6 +211,10 @@ fn Session.last_page(edit self, farewell: Str) -> Text {
   }
 
   @diary.close("{title}.", @game.body, @game.whole_pool())
+  @closed_diary(farewell)
+}
+
+fn Session.closed_diary(self, farewell: Str) -> Text {
   "{@diary.text}\n{farewell} Young settled: {@game.young.with_commas()}.\n"
 }
 
@@ -196,7 +223,7 @@ fn Session.situation(self) -> Text {
   match @game.phase {
     :planning => screen.tide_screen(view) + "What's your plan?\n"
     :seized(seizure) => narration.seizure_text(view, seizure)
-    :over(ending) => epitaph(ending)
+    :over(ending) => @closed_diary(epitaph(ending))
   }
 }
 

@@ -1,9 +1,12 @@
 // The young of last year that stay in the pool for this one.
+import bytes { Bytes }
 import ./place { Place, place_count }
 
 const young_per_yearling = 1_000
 
 pub type Yearlings { pub readonly waiting: Size = 0, pub readonly placed: List<Place> = [] }
+
+pub Yearlings is Bytes
 
 // Returns the yearlings that come of a year with this many young.
 pub fn Yearlings.new(young: Int = 0) -> Yearlings {

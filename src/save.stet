@@ -1,0 +1,36 @@
+// A life as it's kept in a file: a mark, a checksum of the rest, and then the life.
+import bytes { Bytes }
+import crc { crc32 }
+import ./diary { Diary }
+import ./game { Game }
+
+pub const mark = "Five Arms, One Stomach: a saved life\n"
+
+// This holds the state and not the moves, so that a later change to the rules can't rewrite a
+// life's past.
+pub data Save { seed: Int, game: Game, diary: Diary }
+
+Save is Bytes { is_saved = true }
+
+// None of these gives the saved seed, which would let the player look ahead.
+pub table Problem | message: LogLine {
+  not_a_save      | "it isn't a saved life"
+  damaged         | "the save is damaged"
+}
+
+pub fn encode(save: Save) -> List<u8> {
+  life = bytes.encode(save)
+  concat([mark, crc32(0, life).be_bytes(), life])
+}
+
+pub fn decode(contents: [u8]) -> Save {
+  rest = contents.strip_prefix(mark) else fail Problem.not_a_save
+  checksum = rest.be32(0) else fail Problem.damaged
+  life = rest[4..]
+  if crc32(0, life) != checksum { fail Problem.damaged }
+  bytes.try_decode<Save>(life) else fail Problem.damaged
+}
+
+pub proof fn reads_back(save: Save) {
+  claim decode(encode(save)) returns read and identical(read, save)
+}
