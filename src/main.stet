@@ -1,9 +1,11 @@
-// five-arms [--seed N] [--years N]
+// five-arms [--seed N] [--years N] [--save FILE]
 //
 // Plays one starfish's life, a line at a time.
 import cli
 import io
 import ./game { Game }
+import ./save { Problem }
+import ./save_file { SaveFile }
 import ./senses { sense }
 import ./session { Session }
 import ./weather { Year }
@@ -21,33 +23,58 @@ claim never uses Game.settle except [Session.respond]
 
 // Live as a tide pool starfish.
 data Options {
-  seed: Int?,    // play the same pool and weather again
-  years: Year?,  // live for 1 to 5 years, and not just one
+  seed: Int?,       // play the same pool and weather again
+  years: Year?,     // live for this many years, in place of one
+  save: cli.File?,  // keep the life in this file, or take it up from there
 }
 
-Options is cli.Cli { seed as "--seed N", years as "--years N" }
+Options is cli.Cli {
+  seed as "--seed N", years as "--years N", save as "--save FILE"
+}
 
 fn main() -> u8 {
   options = cli.read<Options>("five-arms") catch e { return cli.report(e) }
-  seed = options.seed else Random.below(1_000_000)
-  years = options.years else 1
-  play(Session.new(seed, years)) catch e { return io.report(2, "five-arms: {e}") }
-  Console.print(closing_hint(seed, years))
+  start(options) catch e {
+    return match e {
+      Problem(problem) => io.report(2, "five-arms: can't use the --save file: {problem.message}")
+      io.Error(reason) => io.report(2, "five-arms: {reason}")
+    }
+  }
+
   0
 }
 
-fn closing_hint(seed: Int, years: Year) -> Text {
-  if years == 1 { return "To live this year again, start with --seed {seed}" }
-  "To live this life again, start with --seed {seed} --years {years}"
+// Takes up the saved life if there is one, and otherwise begins a new one.
+fn start(options: Options) {
+  file: SaveFile? = if options.save is some(named) { SaveFile.open(named.path()) } else { none }
+  if file?.read() is some(saved) {
+    saved.check(options.seed, options.years)
+    session = Session.resume(saved)
+    play(session.reopening(), session, file)
+  } else {
+    seed = options.seed else Random.below(1_000_000)
+    session = Session.new(seed, options.years else 1, is_saved: file is not none)
+    play(session.opening(), session, file)
+  }
 }
 
-fn play(take session: Session) {
+fn play(opening: Str, take session: Session, take file: SaveFile?) {
+  // Even a life that's just been read is written, so that a file that can't be is refused at once.
+  if edit file is some(kept) { kept.write(session.to_save()) }
+  show(opening)
+
   var input = io.stdin()
-  show(session.opening())
   while not session.is_over() {
     line = if input.read_line() is some(bytes) { bytes.utf8_lossy() } else { "quit" }
-    show(session.respond(line) catch refusal { refusal.message })
+    reply = session.respond(line) catch refusal { refusal.message }
+    if edit file is some(kept) and not kept.holds(session.to_save()) {
+      kept.write(session.to_save())
+    }
+
+    show(reply)
   }
+
+  if session.closing_hint() is some(hint) { Console.print(hint) }
 }
 
 fn show(text: Str) { Console.print("{text.trim_end()}\n") }

@@ -3,6 +3,7 @@ import bytes { Bytes }
 import crc { crc32 }
 import ./diary { Diary }
 import ./game { Game }
+import ./weather { Year }
 
 pub const mark = "Five Arms, One Stomach: a saved life\n"
 
@@ -16,6 +17,16 @@ Save is Bytes { is_saved = true }
 pub table Problem | message: LogLine {
   not_a_save      | "it isn't a saved life"
   damaged         | "the save is damaged"
+  other_seed      | "the life that's saved there has another seed"
+  other_years     | "the life that's saved there lasts another number of years"
+}
+
+// Fails unless this is the life that the player asked for, as far as they said.
+pub fn Save.check(self, seed: Int?, years: Year?) {
+  claim succeeds == ((seed is none or seed == @seed) and (years is none or years == @game.years))
+
+  if seed is some(given) and given != @seed { fail Problem.other_seed }
+  if years is some(given) and given != @game.years { fail Problem.other_years }
 }
 
 pub fn encode(save: Save) -> List<u8> {

@@ -29,32 +29,48 @@ pub type Session {
   diary: Diary,
   plan: Plan = Plan {},
   has_quit: Bool = false,
+  is_saved: Bool,  // If so, quitting puts the life down and doesn't end it.
 }
 
 pub data Refusal { message: Text }
 
-pub fn Session.new(seed: Int, years: Year = 1) -> Session {
+pub fn Session.new(seed: Int, years: Year = 1, is_saved: Bool = false) -> Session {
   game = Game.new(seed, years)
-  Session { seed, game, diary: Diary.new(sense(game)) }
+  Session { seed, game, diary: Diary.new(sense(game)), is_saved }
 }
 
 pub fn Session.to_save(self) -> Save { Save { seed: @seed, game: @game, diary: @diary } }
 
 pub fn Session.resume(take saved: Save) -> Session {
   Save { seed, game, diary } = take saved
-  Session { seed, game, diary }
+  Session { seed, game, diary, is_saved: true }
 }
 
 // A life that's taken up is the one that was put down, apart from its plan.
 pub proof fn resumes_as_it_was(session: Session) {
-  require not session.has_quit
+  require session.is_saved
 
-  claim identical(Session.resume(session.to_save()), Session { ..session, plan: Plan {} })
+  claim identical(Session.resume(session.to_save()), Session {
+    ..session,
+    plan: Plan {},
+    has_quit: false,
+  })
 }
 
 pub fn Session.is_over(self) -> Bool { @has_quit or @game.phase is :over(_) }
+fn Session.has_ended(self) -> Bool { @game.phase is :over(_) or (@has_quit and not @is_saved) }
+
 pub fn Session.opening(self) -> Text { "{introduction}\n\n{@situation()}" }
 pub fn Session.reopening(self) -> Text { drawing.wrap(@situation()) }
+
+// Returns none for a life that will go on, since its seed would let the player look ahead.
+pub fn Session.closing_hint(self) -> Text? {
+  claim (result is none) == (@game.phase is not :over(_) and (@is_saved or not @has_quit))
+
+  if not @has_ended() { return none }
+  if @game.years == 1 { return "To live this year again, start with --seed {@seed}" }
+  "To live this life again, start with --seed {@seed} --years {@game.years}"
+}
 
 pub fn Session.respond(edit self, line: Str) -> Text {
   // A line that's refused changes nothing, even if it began with orders that were good.
@@ -74,8 +90,11 @@ pub fn Session.respond(edit self, line: Str) -> Text {
       :settle(chosen) => Game.settle(chosen: chosen) returned _ and @plan == old @plan
       :look | :diary | :help => identical(self, old self)
       :quit => identical(@game, old @game)
+        and if @is_saved { identical(self, Session { ..old self, has_quit: true }) }
     } and @has_quit == (old @has_quit or asked is :quit)
   }
+
+  claim @is_saved == old @is_saved and @seed == old @seed
 
   // Nothing changes the game before the move does.
   claim before Game.live(start, _) { identical(start, old @game) }
@@ -102,7 +121,11 @@ pub fn Session.respond(edit self, line: Str) -> Text {
     :help => help.utf8_lossy()
     :quit => {
       @has_quit = true
-      @last_page("You leave the starfish to its pool.")
+      if @is_saved {
+        "The life is saved."
+      } else {
+        @last_page("You leave the starfish to its pool.")
+      }
     }
   }
 
@@ -202,7 +225,7 @@ fn Session.carry_on(edit self, start: View) -> Text {
 }
 
 fn Session.last_page(edit self, farewell: Str) -> Text {
-  proved require @is_over()  // This page shows the blind sides too.
+  proved require @has_ended()  // This page shows the blind sides too.
 
   var title = "The last page, at tide {@game.tide}"
   if @game.years > 1 {

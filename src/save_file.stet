@@ -1,0 +1,32 @@
+// The file that a life is kept in.
+import file_changes { Snapshot }
+import io
+import ./save { Problem, Save }
+
+// `last` is what this game last read or wrote there.
+pub type SaveFile { path: Path, last: Snapshot }
+
+pub fn SaveFile.open(path: Path) -> SaveFile {
+  // Some other file may be huge, or a pipe, so it's refused before it's read whole.
+  if io.stat(path) is some(found) and not (found.kind == :file and has_mark(path)) {
+    fail Problem.not_a_save
+  }
+
+  SaveFile { path, last: file_changes.snapshot(path) }
+}
+
+fn has_mark(path: Path) -> Bool {
+  io.open(path).read_exact(0, save.mark.size) is some(start) and start == save.mark.bytes
+}
+
+// Returns none if there's no file yet.
+pub fn SaveFile.read(self) -> Save? { save.decode(try @last.bytes) }
+
+pub fn SaveFile.holds(self, life: Save) -> Bool { @last.bytes == save.encode(life) }
+
+// Replaces the whole file in one step, unless another game has saved its own moves there.
+pub fn SaveFile.write(edit self, life: Save) {
+  contents = save.encode(life)
+  @last.replace_if_unchanged(@path, contents)
+  @last = Snapshot { bytes: contents }
+}

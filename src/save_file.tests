@@ -1,0 +1,159 @@
+// These tests run the real main with --save, on a simulated machine.
+import server/scenarios {
+  CommandResult, HostProcess, becomes_true, check_all_or_nothing, read_file_bytes, run_command,
+  set_disk_fault, start_command, write_file,
+}
+import ./main
+import ./years { first_year }
+
+fn with_game(scene: fn()) { scenarios.run(main.main, autostart: false, scene) }
+
+const into_gull = "crawl c1, pry mussels a b, go\n"
+const farewell = "The life is saved.\n\n"
+
+fn save_at_gull() -> List<u8> {
+  expect run_command("--seed 1 --save life", input: into_gull).exit_code == 0
+  read_file_bytes("life") else panic("nothing was saved")
+}
+
+// Returns what's printed before the life is put down.
+fn sitting(input: Str, options: Str = "") -> Text {
+  played = run_command("--save life {options}", input: input)
+  expect played.exit_code == 0 and played.stderr == "" and played.stdout.ends_with(farewell)
+  played.stdout.trim_suffix(farewell)
+}
+
+test "a life is put down at a gull's offer, and goes on as in one sitting" with scenarios {
+  with_game(() => {
+    moves = "shed b\nregrow b, spawn 5, go\n"
+    first = sitting(into_gull, "--seed 1")
+    offer = sitting("")
+    expect offer.starts_with("The water drops, and a GULL has you by arms b, a!\n")
+    expect first.ends_with(offer) and not first.contains("SHORE DIARY")
+
+    second = sitting(moves).trim_prefix(offer)
+    for text in ["Tide 3 of 36", " b   1/4 ", "Food 9/", "Young 75\n"] {
+      expect second.contains(text)
+    }
+
+    expect run_command("--seed 1", input: into_gull + moves).stdout.starts_with(first + second)
+  })
+}
+
+test "quitting says only that the life is saved, and leaves it alone" with scenarios {
+  with_game(() => {
+    opening = sitting("")
+    before = read_file_bytes("life")
+    screen = sitting("quit\ngo\n")
+    expect screen.starts_with("~~~ Tide 1 of 36") and opening.ends_with(screen)
+    expect read_file_bytes("life") == before and sitting("") == screen
+  })
+}
+
+test "one line to each run leaves the same screen and diary as one run" with scenarios {
+  with_game(() => {
+    lines = "{first_year}\nsettle a2 b2 d3 e2\nspawn 5, go\nspawn 5, go\n"
+    one_run = run_command("--seed 1 --years 2", input: lines + "look\ndiary\n").stdout
+    _ = sitting("", "--seed 1 --years 2")
+    for line in lines.lines() { _ = sitting(line) }
+    resumed = sitting("diary\n")
+    expect resumed.contains("Young 4,871\n") and one_run.contains("{resumed}SHORE DIARY")
+  })
+}
+
+test "a finished life shows its last page again" with scenarios {
+  with_game(() => {
+    (options, moves) =
+      each(("--seed 1", first_year), ("--seed 1 --years 2", "spawn all, crawl c3, go\ngo\ngo\ngo"))
+    finished = run_command("{options} --save life", input: moves)
+    expect finished == run_command(options, input: moves)
+    for _ in 0..2 {
+      again = run_command("--save life", input: "go\n")
+      expect again.exit_code == 0 and again.stdout.starts_with("SHORE DIARY\n")
+      expect finished.stdout.ends_with(again.stdout)
+    }
+  })
+}
+
+fn expect_refusal(options: Str, reason: Str) {
+  before = read_file_bytes("life")
+  refused = run_command("--save life {options}", input: "shed b\n")
+  expect refused == CommandResult { exit_code: 2, stderr: "five-arms: {reason}\n" }
+  expect read_file_bytes("life") == before
+}
+
+test "a save has to agree with a seed or a length that's given" with scenarios {
+  with_game(() => {
+    _ = save_at_gull()
+    prefix = "can't use the --save file: the life that's saved there"
+    expect_refusal("--seed 2", "{prefix} has another seed")
+    expect_refusal("--years 3", "{prefix} lasts another number of years")
+    expect sitting("", each("--seed 1", "--years 1", "--seed 1 --years 1")).contains("GULL")
+  })
+}
+
+test "a file that's damaged or isn't a save is refused, and left as it was" with scenarios {
+  with_game(() => {
+    whole = save_at_gull()
+    write_file("life", whole[..whole.size / 2])
+    expect_refusal("", "can't use the --save file: the save is damaged")
+    write_file("life", each("", "hello", "hello\n".repeat(100)))
+    expect_refusal("--seed 1", "can't use the --save file: it isn't a saved life")
+  })
+}
+
+test "a file that can't be written is refused before any play" with scenarios {
+  with_game(() => {
+    if each(true, false) { _ = save_at_gull() }
+    set_disk_fault(:full)
+    expect_refusal("", `"life": the disk is full`)
+  })
+}
+
+fn start_at_gull() -> HostProcess {
+  game = start_command("--save life")
+  expect becomes_true(1s, () => game.stdout().contains("GULL"))
+  game
+}
+
+test "an outcome that can't be saved isn't shown" with scenarios {
+  with_game(() => {
+    before = save_at_gull()
+    game = start_at_gull()
+    offer = game.stdout()
+    set_disk_fault(:full)
+    game.type_text("cling\n")
+    expect game.wait_for_exit(1s) == 2 and game.stdout() == offer
+    expect read_file_bytes("life") == before
+  })
+}
+
+test "a kill, a power cut or a failing disk leaves the life before the move or after it"
+    with scenarios {
+  with_game(() => {
+    _ = save_at_gull()
+    check_all_or_nothing("--save life", input: "shed b\n", reads: ["--save life"])
+  })
+}
+
+test "the same failures, as a life begins, leave no save or a whole one" with scenarios {
+  with_game(() => check_all_or_nothing("--seed 1 --save life", reads: ["--seed 1 --save life"]))
+}
+
+test "of two games on one save, the second to move is stopped" with scenarios {
+  with_game(() => {
+    _ = save_at_gull()
+    games = [start_at_gull(), start_at_gull()]
+    for index, game in games {
+      game.type_text("shed {["a", "b"][index]}\n")
+      game.close_input()
+    }
+
+    codes = games.map(game => game.wait_for_exit(1m) else panic("still running"))
+    expect codes.sorted() == [0, 2]
+    (winner, loser) = if codes[0] == 0 { (games[0], games[1]) } else { (games[1], games[0]) }
+    expect winner.stdout().ends_with(sitting("") + farewell)
+      and not loser.stdout().contains("let go")
+    expect loser.stderr() == "five-arms: \"life\": it has changed since it was read\n"
+  })
+}
