@@ -7,6 +7,8 @@ Plan each tide with any of these orders, and then say go:
   go                 Let the tide come in.
 Commas join orders. First letters will do, except for clear: c b2, p m ab, g
 At any time: look, diary, help, quit
+While you plan, on a line of its own:
+  settle a2 b2       Place waiting yearlings, one to a place. Free, and final.
 
 PREY      pull  food                             Each length of an arm gives
 barnacle     2  2, on the rim                    1 pull or 1 grip, and holds
@@ -24,6 +26,15 @@ MUSSELS  Beds spread wherever you don't hunt. At 6 (MMMMMM) they choke a place,
          starve out its other prey, and spread twice as fast next door.
 YOUNG    Each food that you spawn settles one young in each place that isn't
          choked, or three on a moon tide, which is every sixth.
+YEARS    Start with --years N to live for 1 to 5 years. Your body, scars, food,
+         hunger, place, young and the pool all carry over to the next summer.
+YEARLINGS
+         Each full 1,000 young of the year just ended gives one, 15 at most,
+         for the new year only. Each tide, after your meal, one that's placed
+         eats a mussel if its bed has more than 3. That bed never spreads.
+SAVING   Start with --save FILE to keep the life after every move. quit then
+         puts it down, and the same option takes it up, with an empty plan.
 THE MAP  [Brackets] mark where you are. Each place shows its mussels, its other
          prey, the range of this tide's wave, and the odds that a gull takes
-         hold of you there. ? is whatever your arms can't sense.
+         hold of you there. ? is whatever your arms can't sense, and * marks a
+         yearling, which lends you no senses.

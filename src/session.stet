@@ -14,14 +14,19 @@ import ./weather { Year }
 
 const help: [u8] = embed "help.txt"
 
-const introduction = """
-  FIVE ARMS, ONE STOMACH
-
-  You're a starfish, with a year to leave as many young as you can. Your arms
-  are your legs, your tools and your pantry. Eat, keep the mussels from choking
-  the pool, and save up to spawn under the moon. A good year leaves 6,000.
-  Type help for the rules. To begin, try: pry limpets a b
+fn introduction(years: Year) -> Text {
+  span = if years == 1 { "a year" } else { "{years} years" }
   """
+    FIVE ARMS, ONE STOMACH
+
+    You're a starfish, with {span} to leave as many young as you can. Your arms
+    are your legs, your tools and your pantry. Eat, keep the mussels from choking
+    the pool, and save up to spawn under the moon. A good year leaves 6,000.
+    Start with --years to live up to 5, among yearlings of your own that eat
+    mussels, and with --save FILE to put a life down and take it up again.
+    Type help for the rules. To begin, try: pry limpets a b
+    """
+}
 
 pub type Session {
   seed: Int,
@@ -60,7 +65,7 @@ pub proof fn resumes_as_it_was(session: Session) {
 pub fn Session.is_over(self) -> Bool { @has_quit or @game.phase is :over(_) }
 fn Session.has_ended(self) -> Bool { @game.phase is :over(_) or (@has_quit and not @is_saved) }
 
-pub fn Session.opening(self) -> Text { "{introduction}\n\n{@situation()}" }
+pub fn Session.opening(self) -> Text { "{introduction(@game.years)}\n\n{@situation()}" }
 pub fn Session.reopening(self) -> Text { drawing.wrap(@situation()) }
 
 // Returns none for a life that will go on, since its seed would let the player look ahead.

@@ -67,6 +67,16 @@ test "the help gives each prey's real pull and food" {
   expect words.contains("mussel {Prey.mussel.pull} {meals.join(", ")}")
 }
 
+test "the introduction and the help explain years, yearlings and saving, and fit the screen" {
+  (years, span) = each((1, "with a year to"), (5, "with 5 years to"))
+  var session = Session.new(1, years)
+  expect session.opening().contains(span) and session.respond("help") == help.utf8_lossy()
+  for text in [session.opening(), session.respond("help")] {
+    expect ["--years", "yearlings", "--save FILE"].all(word => text.contains(word))
+    expect text.lines().all(line => line.size < 80)
+  }
+}
+
 // Returns a starfish at c1 with 4 food and no arm b, under a gull from side c.
 fn lean_session() -> Session {
   var session = Session.new(gull_seed)
