@@ -1,6 +1,7 @@
 // five-arms [--seed N] [--years N] [--save FILE]
 //
 // Plays one starfish's life, a line at a time.
+import bytes
 import cli
 import io
 import ./game { Game }
@@ -14,6 +15,9 @@ import ./weather { Year }
 // it, until the diary's last page shows the whole pool.
 claim never uses Game.whole_pool except [sense, Session.last_page]
 claim never uses Game.whole_weather except [sense]
+
+// A save holds them too, so its bytes are made only for its file.
+claim never uses bytes.encode except [SaveFile.holds, SaveFile.write]
 
 // Nor can they be found out by trying a move, except in `respond`, whose own claims rule that out.
 claim never uses Game.live except [Session.respond]
@@ -65,7 +69,7 @@ fn play(opening: Str, take session: Session, take file: SaveFile?) {
 
   var input = io.stdin()
   while not session.is_over() {
-    line = if input.read_line() is some(bytes) { bytes.utf8_lossy() } else { "quit" }
+    line = if input.read_line() is some(typed) { typed.utf8_lossy() } else { "quit" }
     reply = session.respond(line) catch refusal { refusal.message }
     if edit file is some(kept) and not kept.holds(session.to_save()) {
       kept.write(session.to_save())

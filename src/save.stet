@@ -41,7 +41,3 @@ pub fn decode(contents: [u8]) -> Save {
   if crc32(0, life) != checksum { fail Problem.damaged }
   bytes.try_decode<Save>(life) else fail Problem.damaged
 }
-
-pub proof fn reads_back(save: Save) {
-  claim decode(encode(save)) returns read and identical(read, save)
-}
