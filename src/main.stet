@@ -18,6 +18,7 @@ claim never uses Game.whole_weather except [sense]
 
 // A save holds them too, so its bytes are made only for its file.
 claim never uses bytes.encode except [SaveFile.holds, SaveFile.write]
+claim never uses bytes.encode_to except [SaveFile.holds, SaveFile.write]
 
 // Nor can they be found out by trying a move, except in `respond`, whose own claims rule that out.
 claim never uses Game.live except [Session.respond]
