@@ -1,8 +1,7 @@
 # Notes
 
 ## Open questions
-- **What if two games use one save at once?** For now, the first to make a move keeps it. The other exits with 2 at its next move, since saving that would undo the first one's tides. The alternative is to let the last move win.
-- **Should a finished life open from a file that can't be written?** For now, no: any such file is refused at the start. The alternative is to show the last page, which needs no writing.
+- **What should a preview say of young while a side is blind?** For now, a range, such as "120-150 young". An exact count would tell the player how many hidden places are choked, for free, which rule 6 forbids. The alternative is to relax rule 6 and give the exact count.
 
 ## Rules that must always hold
 1. A shed arm takes exactly its own reserves with it. My other arms keep all that they had, and the shed one never grows as long again.
@@ -15,6 +14,8 @@
 8. A new year gives me nothing back: no scar heals, no food appears, and no bed is reset.
 9. A yearling's meal is never my food, and its bed never grows, nor falls below 3 by its eating.
 10. A life that's put down and taken up, at any point, goes exactly as it would have in one sitting, and shows me nothing more.
+11. What a preview says of my young comes true when I say `go` and the wave goes that way.
+12. A preview costs nothing and changes nothing, however many I ask for.
 
 ## Other rules
 SPEC.md is a brief, so the game's numbers are ours. The game's `help` (src/help.txt) gives the costs and yields. These are the rules that it leaves out.
@@ -24,6 +25,8 @@ SPEC.md is a brief, so the game's numbers are ours. The game's `help` (src/help.
 - Each time an arm is shed, the most that it can regrow to falls by one, for good.
 - Spare food fills the prying arms first, and what no arm has room for is wasted. Spending draws on the fullest arm.
 - A preview gives the food and the gull's odds for holding on, for being torn off, or for both if the wave may go either way.
+- Each outcome that spawns food gives its young beside that food, even if they're 0, and any other says nothing of young. They're counted as the tide will count them, with the yearlings that are placed so far.
+- If some places aren't sensed, the young are a range, from all of those being choked to all being open. A hunt in such a place gives food and young only for finding nothing, and for being torn off.
 - A plan lasts one tide, and a later order replaces an earlier one of its kind.
 - A grip that equals the wave holds. A starfish that's torn off lands on the floor of that side, and its hunt doesn't count. It still regrows and spawns as planned, and meets the gull where it lands.
 - Any hunt restarts that bed's growth, even one for other prey or one that finds nothing.
@@ -55,4 +58,5 @@ SPEC.md is a brief, so the game's numbers are ours. The game's `help` (src/help.
 - `--save FILE` writes the life at its start, and after every tide, answer to a gull and `settle`, before the outcome is shown. If that write fails, the outcome isn't shown. Killing the game at any moment leaves a save that opens.
 - A life resumes at the same screen or gull's offer, with its whole diary, an empty plan and no introduction. A finished life shows its last page and closing hint again.
 - With `--save`, `quit` says only that the life is saved, and exits with 0. Neither that nor a refusal gives the seed, which would let the player look ahead.
-- The game exits with 2 and leaves FILE as it was if it's damaged, isn't a save, can't be written, or disagrees with a `--seed` or `--years` that was given.
+- The game exits with 2 and leaves FILE as it was if it's damaged, isn't a save, can't be written, or disagrees with a `--seed` or `--years` that was given. A file that can't be written is refused even for a finished life.
+- Of two games on one save, the first to move keeps it. The other exits with 2 at its next move.
