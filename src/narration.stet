@@ -1,7 +1,8 @@
 // Puts plans, refusals and events into words.
 import ./body { Digestion, regrowth_cost }
 import ./game { Report, Seizure, death }
-import ./place { Place, Prey, food_in }
+import ./outcome { Outcome, foresee, foreseen_catch }
+import ./place { Place, Prey }
 import ./plan { Flaw, Plan, bruising_cost }
 import ./screen { range_text }
 import ./senses { View }
@@ -44,26 +45,20 @@ pub fn settling_text(chosen: [Place]) -> Text {
 pub fn preview(view: View, plan: Plan) -> Text {
   place = plan.place_from(view.place)
   var text = "Plan: {if place == view.place { "stay at" } else { "crawl to" }} {place.name()}"
-  var meal: Int? = 0
   if plan.hunt is some(hunt) {
     text.add(", and pry with {arm_names(hunt.arms)}")
-    if view.at(place) is some(patch) {
-      count = patch.opened_by(hunt.prey, view.body.pull(hunt.arms))
-      food = count * food_in(hunt.prey, place.height)
-      text.add(" to open {prey_count(hunt.prey, count)} for {food} food")
-      meal = food
+    if foreseen_catch(view, plan) is some(caught) {
+      text.add(" to open {prey_count(caught.prey, caught.count)} for {caught.food} food")
     } else {
       text.add(" at whatever {hunt.prey.plural} are there")
-      meal = none
     }
   }
 
-  "{text}.\n{outcomes(view, plan, meal)}"
+  "{text}.\n{outcomes(view, plan)}"
 }
 
-// Says what would follow from each way that the wave may go. The meal is none if it can't be
-// foreseen.
-fn outcomes(view: View, plan: Plan, meal: Int?) -> Text {
+// Says what would follow from each way that the wave may go.
+fn outcomes(view: View, plan: Plan) -> Text {
   place = plan.place_from(view.place)
   grip = view.body.grip(plan.prying())
   wave = view.wave_at(place)
@@ -77,8 +72,8 @@ fn outcomes(view: View, plan: Plan, meal: Int?) -> Text {
 
   var text = "  Grip {grip} against a wave of {range_text(wave)}: {verdict}.\n"
   if grip >= wave.least {
-    uses = spending(view, plan, meal else 0, holds: true)
-    if meal is none {
+    uses = spending(view, plan, holds: true)
+    if plan.hunt is not none and view.at(place) is none {
       text.add("  If you hold: you eat what you find. {gull_risk(view, place)}\n")
       text.add("  If you hold but find nothing: {uses}\n")
     } else {
@@ -87,7 +82,7 @@ fn outcomes(view: View, plan: Plan, meal: Int?) -> Text {
   }
 
   if grip < wave.most {
-    uses = spending(view, plan, 0, holds: false)
+    uses = spending(view, plan, holds: false)
     text.add("  If you're torn off: {uses} {gull_risk(view, place.landing())}\n")
   }
 
@@ -98,9 +93,8 @@ fn gull_risk(view: View, place: Place) -> Text {
   "Gull risk: {view.gull_odds_at(place).map(odds => "{odds}%") else "unknown"}."
 }
 
-fn spending(view: View, plan: Plan, meal: Int, holds: Bool) -> Text {
-  var body = copy view.body
-  digestion = body.digest(meal, plan.prying(), plan.budget(view.place, body.stored() + meal, holds))
+fn spending(view: View, plan: Plan, holds: Bool) -> Text {
+  Outcome { body, digestion } = foresee(view, plan, holds)
   var text = "{digestion_text(digestion)}, leaving {body.stored()}."
   if digestion.went_hungry and death(body, view.hungry_tides + 1) is not none {
     text.add(" You DIE.")
