@@ -325,7 +325,7 @@ fn hunt_at(edit pool: Pool, place: Place, prey: Prey, pull: Size) -> Catch {
 }
 
 // Larvae can settle only where mussels have left them room.
-fn young_from(spawned: Int, open_places: Int, tide: Tide) -> Int {
+pub fn young_from(spawned: Int, open_places: Int, tide: Tide) -> Int {
   spawned * open_places * if tides_to_moon(tide) == 0 { moon_bonus } else { 1 }
 }
 

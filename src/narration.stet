@@ -5,7 +5,7 @@ import ./outcome { Outcome, foresee, foreseen_catch }
 import ./place { Place, Prey }
 import ./plan { Flaw, Plan, bruising_cost }
 import ./screen { range_text }
-import ./senses { View }
+import ./senses { Range, View }
 import ./side { Side }
 import ./yearlings { Obstacle }
 
@@ -94,8 +94,8 @@ fn gull_risk(view: View, place: Place) -> Text {
 }
 
 fn spending(view: View, plan: Plan, holds: Bool) -> Text {
-  Outcome { body, digestion } = foresee(view, plan, holds)
-  var text = "{digestion_text(digestion)}, leaving {body.stored()}."
+  Outcome { body, digestion, young } = foresee(view, plan, holds)
+  var text = "{digestion_text(digestion, young)}, leaving {body.stored()}."
   if digestion.went_hungry and death(body, view.hungry_tides + 1) is not none {
     text.add(" You DIE.")
   }
@@ -105,16 +105,26 @@ fn spending(view: View, plan: Plan, holds: Bool) -> Text {
   text
 }
 
-fn digestion_text(digestion: Digestion) -> Text {
+// A preview gives the young here. A report has a sentence of its own for them.
+fn digestion_text(digestion: Digestion, young: Range? = none) -> Text {
   if digestion.went_hungry { return "too little food to live on, so an arm WITHERS" }
   var uses: List<Text> = ["{digestion.lived} to live"]
   if not digestion.grown.is_empty() {
     uses.push("{regrowth_cost * digestion.grown.size} to regrow {arm_names(digestion.grown)}")
   }
 
-  if digestion.spawned > 0 { uses.push("{digestion.spawned} to spawn") }
+  if digestion.spawned > 0 {
+    aside = if young is some(range) { " ({young_text(range)})" } else { "" }
+    uses.push("{digestion.spawned} to spawn{aside}")
+  }
+
   if digestion.wasted > 0 { uses.push("{digestion.wasted} wasted for lack of room") }
   uses.join(", ")
+}
+
+fn young_text(young: Range) -> Text {
+  if young.least == young.most { return "{young.least.with_commas()} young" }
+  "{young.least.with_commas()}-{young.most.with_commas()} young"
 }
 
 pub fn report_text(report: Report) -> Text {

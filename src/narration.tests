@@ -1,5 +1,6 @@
+import ./body { Body }
 import ./game { Catch, Game }
-import ./place { Place }
+import ./place { Place, place_count }
 import ./plan { Hunt }
 import ./pool { Patch }
 import ./senses { sense }
@@ -19,7 +20,7 @@ test "a preview gives the meal, the risks and the spending" {
   expect preview(view, Plan { ..pry_on_rim, spawn: :up_to(5) }).lines() == [
     "Plan: crawl to c1, and pry with arms a, b to open 2 mussels for 12 food.",
     "  Grip 15 against a wave of 12-15: you'll hold.",
-    "  If you hold: 3 to live, 5 to spawn, leaving 19. Gull risk: 45%.",
+    "  If you hold: 3 to live, 5 to spawn (75 young), leaving 19. Gull risk: 45%.",
   ]
 }
 
@@ -40,6 +41,25 @@ test "a preview doesn't count prey that can't be sensed" {
   text = preview(view_of(none, 0), pry_on_rim)
   expect text.contains("at whatever mussels are there")
     and text.contains("If you hold but find nothing")
+}
+
+test "food that's spawned with no place open is previewed as 0 young" {
+  view = View { ..view_of(none, 0), patches: [Patch { mussels: 6, residents: 0 }; place_count] }
+  expect preview(view, Plan { spawn: :up_to(5) }).contains("5 to spawn (0 young), leaving 8.")
+}
+
+test "a place that can't be sensed makes the young a range" {
+  view = View { ..view_of(none, 0), tide: 6, body: Body.new(10) }
+  expect preview(view, Plan { spawn: :up_to(30) }).contains("30 to spawn (1,260-1,350 young),")
+  expect not preview(view, Plan {}).contains("young")
+}
+
+test "a hunt that can't be foreseen gives young only where it gives the food" {
+  expect preview(view_of(none, 13), Plan { ..pry_on_rim, spawn: :all }).lines()[2..] == [
+    "  If you hold: you eat what you find. Gull risk: 45%.",
+    "  If you hold but find nothing: 3 to live, 12 to spawn (168-180 young), leaving 0.",
+    "  If you're torn off: 6 to live, 9 to spawn (126-135 young), leaving 0. Gull risk: 10%.",
+  ]
 }
 
 test "a report tells the tide in order" {

@@ -31,6 +31,18 @@ pub fn Patch.count(self, prey: Prey) -> Size {
 // Returns how many of them this pull would open.
 pub fn Patch.opened_by(self, prey: Prey, pull: Size) -> Size { min(@count(prey), pull / prey.pull) }
 
+// Removes as many of the prey as this pull can open, and returns how many that was.
+pub fn Patch.hunt(edit self, prey: Prey, pull: Size) -> Size {
+  opened = @opened_by(prey, pull)
+  if prey == :mussel { @mussels -= opened } else { @residents -= opened }
+  opened
+}
+
+// Lets a yearling eat here.
+pub fn Patch.graze(edit self) {
+  if @mussels > grazed_bed { @mussels -= 1 }
+}
+
 pub data Pool { patches: [Patch; place_count] }
 
 pub fn Pool.new(edit rng: Rng) -> Pool {
@@ -73,10 +85,7 @@ pub fn Pool.hunt(edit self, place: Place, prey: Prey, pull: Size) -> Size {
     }
   }
 
-  edit patch = @patches[place.index()]
-  opened = patch.opened_by(prey, pull)
-  if prey == :mussel { patch.mussels -= opened } else { patch.residents -= opened }
-  opened
+  @patches[place.index()].hunt(prey, pull)
 }
 
 // Lets the yearling at each of these places eat.
@@ -88,8 +97,7 @@ pub fn Pool.graze(edit self, yearlings: [Place]) {
   }
 
   for place in places {
-    edit patch = @patches[place.index()]
-    if yearlings.has(place) and patch.mussels > grazed_bed { patch.mussels -= 1 }
+    if yearlings.has(place) { @patches[place.index()].graze() }
   }
 }
 

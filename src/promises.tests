@@ -94,7 +94,9 @@ test "a preview covers what then happens, and all that it says of that is true" 
     is_foreseen = report.meal() == 0 or not promised.contains("at whatever")
     uses = between(unwrapped(tide.reply), "Food: ", ".") else panic("the food wasn't reported")
     expect promised.count("leaving") == if is_foreseen { 1 } else { 0 }
-    expect promised.contains(": {uses}, leaving {after.body.stored()}.") == is_foreseen
+    young = between(promised, "to spawn (", ")").map(count => " ({count})") else ""
+    uses_with_young = uses.replace("to spawn", "to spawn{young}")
+    expect promised.contains(": {uses_with_young}, leaving {after.body.stored()}.") == is_foreseen
     if not promised.contains("at whatever") and report.caught is some(caught) {
       expect promised.contains("to open {caught.count} ")
         and promised.contains(" for {caught.food} food")
@@ -103,6 +105,35 @@ test "a preview covers what then happens, and all that it says of that is true" 
     unpaid = plan.regrow.filter(side => is_foreseen and not report.digestion.grown.has(side))
     named = between(promised, "enough to regrow arm", ".") else ""
     expect Side.all.filter(side => named.contains(side.name)) == unpaid
+  }
+}
+
+// Reads "150" or "120-150" as the least and the most that it allows.
+fn bounds(count: Str) -> (Int, Int) {
+  plain = count.replace(",", "")
+  (least, most) = plain.cut('-')
+  (some(low), some(high)) = (least.to_int(), (most else least).to_int()) else {
+    panic("not a count: {count}")
+  }
+
+  (low, high)
+}
+
+test "a preview's young come true, and are in doubt only by the places that aren't sensed" (
+  seed: u32,
+) {
+  for tide in play_life(seed) {
+    Previewed { report, before, .. } = tide
+    promised = tide.promised()
+    is_foreseen = report.meal() == 0 or not promised.contains("at whatever")
+    is_counted = is_foreseen and report.digestion.spawned > 0
+    expect promised.count("young") == if is_counted { 1 } else { 0 }
+    if not is_counted { continue }
+
+    (least, most) = bounds(between(promised, "to spawn (", " young)") else panic("no count"))
+    unsensed = places.count(place => sense(before).at(place) is none)
+    per_place = report.digestion.spawned * if before.tide % 6 == 0 { 3 } else { 1 }
+    expect least <= report.young <= most and most - least == unsensed * per_place
   }
 }
 
