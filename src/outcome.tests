@@ -1,0 +1,126 @@
+// The young that previews give, read as a player would read them.
+import ./save
+import ./session { Session }
+import ./years { first_year }
+
+// With seed 7, these moves reach the moon of tide 6 in the second year, with yearlings waiting.
+const to_second_moon = """
+  crawl c1, pry mussels abc, go
+  crawl b1, pry mussels abc, go
+  crawl b2, pry mussels abc, spawn 3, go
+  crawl a1, pry mussels ab, spawn 8, go
+  crawl a3, pry clams abc, spawn 8, go
+  crawl b3, pry clams abc, spawn 46, go
+  crawl c3, pry clams abc, go
+  crawl d3, pry clams abc, go
+  crawl c2, pry mussels abc, go
+  crawl d1, pry mussels ab, go
+  crawl b1, pry mussels ab, spawn 8, go
+  crawl b3, pry mussels ab, spawn 46, go
+  crawl c3, pry clams abc, go
+  crawl b3, pry clams abc, go
+  crawl a3, pry clams abc, go
+  crawl a1, pry mussels abc, go
+  crawl a2, pry mussels abc, spawn 8, go
+  crawl e2, pry mussels abc, spawn 46, go
+  crawl e3, pry clams abc, go
+  crawl e3, pry mussels ab, go
+  crawl d3, pry mussels a, go
+  crawl d3, pry clams abc, go
+  crawl e3, pry mussels a, go
+  crawl a3, pry mussels ab, spawn 18, go
+  crawl b3, pry clams abc, go
+  crawl b3, pry clams abc, go
+  crawl c3, pry clams abc, go
+  shed d
+  crawl c2, pry mussels abc, regrow d, go
+  crawl c3, pry mussels abc, regrow d, go
+  crawl e3, pry clams bcd, spawn 27, go
+  crawl b3, pry mussels ab, go
+  crawl a3, pry clams bcd, go
+  crawl e2, pry mussels ab, go
+  crawl a2, pry mussels ab, go
+  crawl e2, pry mussels ab, go
+  crawl a2, pry mussels abc, spawn all, go
+  crawl c2, pry mussels abc, go
+  crawl b2, pry mussels abc, regrow d, go
+  crawl a3, pry clams abc, regrow d, go
+  crawl d3, pry mussels abc, go
+  crawl b3, pry clams abc, go
+  """
+
+fn after_lines(count: Size) -> Session {
+  var session = Session.new(1)
+  for line in first_year.lines()[..count] { _ = session.respond(line) }
+  session
+}
+
+// Returns the reply, with its wrapped lines joined.
+fn say(edit session: Session, line: Str) -> Text { session.respond(line).replace("\n    ", " ") }
+
+test "a preview counts the food that's really left to spawn" {
+  var session = Session.new(1)
+  expect say(edit session, "spawn 100").contains(" 13 to spawn (195 young),")
+  expect say(edit session, "spawn 5").contains(" 5 to spawn (75 young),")
+  expect say(edit session, "go")
+    .contains("Food: 2 to live, 5 to spawn.\nYour spawn clouds the water, and 75 young find room")
+}
+
+test "a meal adds to the young, once there's an order to spawn" {
+  var session = Session.new(1)
+  expect not say(edit session, "pry limpets a b").contains("young")
+  expect say(edit session, "spawn all").contains(" 22 to spawn (330 young),")
+}
+
+test "living and regrowth are paid for before the young" {
+  var session = after_lines(8)
+  expect not say(edit session, "spawn 5").contains("young")
+  expect say(edit session, "crawl a3, pry clams abc, regrow b, spawn all")
+    .contains(" 9 to spawn (126 young),")
+}
+
+test "holding on and being torn off each have their own food and beds" {
+  var session = after_lines(10)
+  for (line, if_held, if_torn) in [
+    ("crawl e1, pry mussels cde, spawn 10", "(150 young)", "(140 young)"),
+    ("spawn all", "(480 young)", "(154 young)"),
+  ] {
+    (held, some(torn)) = say(edit session, line).cut_text("If you're torn off") else panic("safe")
+    expect held.contains(if_held) and torn.contains(if_torn)
+  }
+
+  report = say(edit session, "go")
+  expect report.contains("tears off") and report.contains(" 154 young find room")
+}
+
+test "a bed stays choked if other prey is eaten there, or the hunt is sure to fail" {
+  var session = after_lines(10)
+  barnacles = say(edit session, "crawl e1, pry barnacles c, spawn 10")
+  expect barnacles.contains("If you hold: 3 to live, 10 to spawn (140 young),")
+
+  doomed = say(edit session, "crawl e1, pry mussels abcde, spawn 10")
+  expect doomed.contains("10 to spawn (140 young),") and not doomed.contains("If you hold")
+}
+
+test "the moon triples a preview's young" {
+  var session = after_lines(13)
+  expect say(edit session, "crawl d3, pry clams abc, spawn 44").contains("(1,716 young)")
+}
+
+test "a yearling adds to a preview's young only if its meal opens the place" {
+  var session = Session.new(7, years: 5)
+  for line in to_second_moon.lines() { _ = session.respond(line) }
+  expect say(edit session, "spawn 10").contains("(240 young)")
+  _ = session.respond("settle b1")
+  expect say(edit session, "").contains("(240 young)")
+  _ = session.respond("settle b2")
+  expect say(edit session, "").contains("(270 young)")
+  expect say(edit session, "go").contains(" 270 young find room")
+}
+
+test "previews leave the life as it was, however many are asked for" {
+  var session = after_lines(10)
+  before = save.encode(session.to_save())
+  for _ in 0..20 { _ = session.respond("crawl e1, pry mussels cde, spawn all") }
+  expect save.encode(session.to_save()) == before
+}
