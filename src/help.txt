@@ -26,6 +26,7 @@ MUSSELS  Beds spread wherever you don't hunt. At 6 (MMMMMM) they choke a place,
          starve out its other prey, and spread twice as fast next door.
 YOUNG    Each food that you spawn settles one young in each place that isn't
          choked, or three on a moon tide, which is every sixth.
+         A preview counts them, as a range if you can't sense every place.
 YEARS    Start with --years N to live for 1 to 5 years. Your body, scars, food,
          hunger, place, young and the pool all carry over to the next summer.
 YEARLINGS

@@ -77,6 +77,11 @@ test "the introduction and the help explain years, yearlings and saving, and fit
   }
 }
 
+test "the help says that a preview counts the young" {
+  var session = Session.new(1)
+  expect session.respond("help").contains("A preview counts them, as a range if")
+}
+
 // Returns a starfish at c1 with 4 food and no arm b, under a gull from side c.
 fn lean_session() -> Session {
   var session = Session.new(gull_seed)
