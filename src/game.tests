@@ -326,3 +326,14 @@ test "however frail the body, a preview warns of death exactly when resting kill
   promised = if game.live(Plan {}).washed_to is none { if_held } else { if_torn else "" }
   expect promised.contains("DIE") == (game.phase is :over(_))
 }
+
+test "a preview's young give away nothing of a blind side, though the tide counts it" {
+  b1 = Place { side: :b, height: :rim }
+  (bed, young) = each((0, 75), (5, 75), (6, 70), (8, 70))
+  var game = before_wave(calm)
+  _ = game.body.shed(:b)
+  game.pool.patches[b1.index()].mussels = bed
+  plan = Plan { spawn: :up_to(5) }
+  expect narration.preview(sense(game), plan).contains("5 to spawn (60-75 young),")
+  expect game.live(plan).young == young
+}

@@ -8,18 +8,25 @@ import ./senses { sense }
 import ./session { Session }
 import ./side { Side }
 import ./transcript { line_for }
-import ./weather { strike_odds }
+import ./weather { Year, strike_odds }
 
 // A plan's preview, and then the reply to go, with what really happened.
 data Previewed { plan: Plan, preview: Text, reply: Text, report: Report, before: Game, after: Game }
 
 // Makes the same moves in a session and in a bare game, until the life ends.
-fn play_life(seed: Int) -> List<Previewed> {
-  var rng = random.new(seed), session = Session.new(seed), game = Game.new(seed)
+fn play_life(seed: Int, years: Year = 1) -> List<Previewed> {
+  var rng = random.new(seed), session = Session.new(seed, years), game = Game.new(seed, years)
   var tides = List<Previewed>()
-  whim_odds = rng.below(70)
-  player = Player { minds_gulls: false, regrows: rng.below(2) == 0 }
+  whim_odds = rng.below(70) / (years * years)  // A long life takes more care.
+  player = Player { minds_gulls: years > 1, regrows: rng.below(2) == 0 }
   while game.phase is :planning {
+    if game.yearlings.waiting > 0 and rng.below(3) == 0 {
+      free = places.filter(place => not game.yearlings.placed.has(place))
+      place = free[rng.below(free.size)]
+      _ = session.respond("settle {place.name()}")
+      game.settle([place])
+    }
+
     plan = if rng.below(100) < whim_odds {
       any_plan(game, edit rng)
     } else {
@@ -121,8 +128,9 @@ fn bounds(count: Str) -> (Int, Int) {
 
 test "a preview's young come true, and are in doubt only by the places that aren't sensed" (
   seed: u32,
+  years: Year,
 ) {
-  for tide in play_life(seed) {
+  for tide in play_life(seed, years) {
     Previewed { report, before, .. } = tide
     promised = tide.promised()
     is_foreseen = report.meal() == 0 or not promised.contains("at whatever")
@@ -134,6 +142,18 @@ test "a preview's young come true, and are in doubt only by the places that aren
     unsensed = places.count(place => sense(before).at(place) is none)
     per_place = report.digestion.spawned * if before.tide % 6 == 0 { 3 } else { 1 }
     expect least <= report.young <= most and most - least == unsensed * per_place
+  }
+}
+
+test "long lives spawn as a yearling opens a place, both sensed and not" {
+  tides = List.filled_by(20, seed => play_life(seed, 3)).flat_map(life => life)
+  for is_sensed in [true, false] {
+    expect tides.any(tide => {
+      tide.promised().contains("young") and tide.before.yearlings.placed.any(place => {
+        tide.before.whole_pool().at(place).mussels == 6
+          and (sense(tide.before).at(place) is not none) == is_sensed
+      })
+    })
   }
 }
 
