@@ -288,7 +288,7 @@ proof fn grip_is_length_left_on_rock(body: Body, plan: Plan) {
 }
 
 // The starfish eats first, and then any yearling there.
-spec fn bed_after_meals(before: Game, hunted: Place, caught: Catch?, place: Place) -> Int {
+pub spec fn bed_after_meals(before: Game, hunted: Place, caught: Catch?, place: Place) -> Int {
   eaten = if place == hunted and caught is some(meal) and meal.prey == :mussel {
     meal.count
   } else {
@@ -309,7 +309,7 @@ spec fn residents_after_meal(before: Pool, hunted: Place, caught: Catch?, place:
   before.at(place).residents - eaten
 }
 
-spec fn places_open_after_meals(before: Game, hunted: Place, caught: Catch?) -> Int {
+pub spec fn places_open_after_meals(before: Game, hunted: Place, caught: Catch?) -> Int {
   places.count(place => bed_after_meals(before, hunted, caught, place) < 6)
 }
 
