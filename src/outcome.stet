@@ -58,8 +58,9 @@ fn patch_after_meals(view: View, plan: Plan, holds: Bool, place: Place) -> Patch
   patch
 }
 
-// What's foreseen of the young comes true, whichever way the wave goes. Nothing calls this. It's a
-// function and not a lemma because it has to play the tide.
+// Unless a meal is found blind, the young that are foreseen come true, whichever way the wave goes,
+// and are in doubt only by the places that aren't sensed. Nothing calls this. It's a function and
+// not a lemma because it has to play the tide.
 pub fn young_come_true(take game: Game, plan: Plan) -> ProofOnly<Bool> {
   require game.phase is :planning and plan.flaw(game.body, game.place) is none
 
@@ -72,6 +73,8 @@ pub fn young_come_true(take game: Game, plan: Plan) -> ProofOnly<Bool> {
   Outcome { digestion, young, .. } = foresee(view, plan, holds)
   is_blind_meal = report.meal() > 0 and view.at(report.place) is none
   unsensed = places.count(place => view.at(place) is none)
+
+  // The same food is spawned, and the places that are really open are within the range.
   proof beds_are_foreseen(before, plan, holds, report.caught)
   prove is_blind_meal or digestion.grown.size == report.digestion.grown.size
   prove is_blind_meal or digestion.spawned == report.digestion.spawned
