@@ -4,7 +4,7 @@ import ./session { Session }
 import ./years { first_year }
 
 // With seed 7, these moves reach the moon of tide 6 in the second year, with yearlings waiting.
-const to_second_moon = """
+pub const to_second_moon = """
   crawl c1, pry mussels abc, go
   crawl b1, pry mussels abc, go
   crawl b2, pry mussels abc, spawn 3, go

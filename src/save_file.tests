@@ -1,9 +1,10 @@
 // These tests run the real main with --save, on a simulated machine.
 import server/scenarios {
-  CommandResult, HostProcess, becomes_true, check_all_or_nothing, read_file_bytes, run_command,
-  set_disk_fault, start_command, write_file,
+  CommandResult, HostProcess, becomes_true, check_all_or_nothing, read_file_bytes, remove_file,
+  run_command, set_disk_fault, start_command, write_file,
 }
 import ./main
+import ./outcome { to_second_moon }
 import ./years { first_year }
 
 fn with_game(scene: fn()) { scenarios.run(main.main, autostart: false, scene) }
@@ -155,5 +156,69 @@ test "of two games on one save, the second to move is stopped" with scenarios {
     expect winner.stdout().ends_with(sitting("") + farewell)
       and not loser.stdout().contains("let go")
     expect loser.stderr() == "five-arms: \"life\": it has changed since it was read\n"
+  })
+}
+
+fn start_at_tide_11() -> HostProcess {
+  game = start_command("--seed 7 --years 5 --save life")
+  for line in to_second_moon.lines()[..10] { game.type_text("{line}\n") }
+  expect becomes_true(1s, () => game.stdout().contains("Tide 11 of 36"))
+  game
+}
+
+type Leaving = quit | end_of_input
+
+// Returns the exit code, and what the game prints from here on.
+fn leave(game: HostProcess, leaving: Leaving) -> CommandResult {
+  shown = game.stdout()
+  match leaving {
+    :quit => game.type_text("quit\n")
+    :end_of_input => game.close_input()
+  }
+
+  exit_code = game.wait_for_exit(1m) else panic("still running")
+  CommandResult { exit_code, stdout: game.stdout().trim_prefix(shown), stderr: game.stderr() }
+}
+
+const not_saved = CommandResult {
+  exit_code: 2,
+  stderr: "five-arms: the life isn't saved: the --save file no longer holds it\n",
+}
+
+test "a life whose file was removed isn't called saved, and no file is made" with scenarios {
+  with_game(() => {
+    game = start_at_tide_11()
+    remove_file("life")
+    expect leave(game, each(Leaving.all)) == not_saved
+    expect read_file_bytes("life") is none
+  })
+}
+
+test "a life whose file was cut short isn't called saved, and the file stays cut" with scenarios {
+  with_game(() => {
+    game = start_at_tide_11()
+    whole = read_file_bytes("life") else panic("nothing was saved")
+    write_file("life", whole[..20])
+    expect leave(game, :quit) == not_saved
+    expect read_file_bytes("life") == whole[..20]
+  })
+}
+
+test "a life is still saved once another game has only opened its file" with scenarios {
+  with_game(() => {
+    game = start_at_tide_11()
+    _ = sitting("quit\n")
+    expect leave(game, :quit) == CommandResult { stdout: farewell }
+    expect sitting("").starts_with("~~~ Tide 11 of 36")
+  })
+}
+
+test "a life isn't called saved once another game has moved, and that move is kept" with scenarios {
+  with_game(() => {
+    game = start_at_tide_11()
+    moved = sitting("go\nquit\n")
+    expect leave(game, :quit) == not_saved
+    resumed = sitting("")
+    expect moved.ends_with(resumed) and not resumed.contains("Tide 11 of 36")
   })
 }
