@@ -1,7 +1,7 @@
 // These tests run the real main with --save, on a simulated machine.
 import server/scenarios {
   CommandResult, HostProcess, becomes_true, check_all_or_nothing, read_file_bytes, remove_file,
-  run_command, set_disk_fault, start_command, write_file,
+  run_command, set_disk_fault, start_command, wait, write_file,
 }
 import ./main
 import ./outcome { to_second_moon }
@@ -220,5 +220,70 @@ test "a life isn't called saved once another game has moved, and that move is ke
     expect leave(game, :quit) == not_saved
     resumed = sitting("")
     expect moved.ends_with(resumed) and not resumed.contains("Tide 11 of 36")
+  })
+}
+
+// What something else may do to the file while a game waits.
+type Meddling =
+  | remove
+  | cut(size: u16)
+  | change_byte(at: u16)
+  | add_byte(u8)
+  | put_back
+  | put_older_copy
+  | put_other_life
+  | open_in_other_game
+  | move_in_other_game
+
+type Meddlings = List<Meddling> where it.size <= 4
+
+fn meddle(meddling: Meddling, latest: [u8], older: [u8]) {
+  var contents = read_file_bytes("life") else []
+  match meddling {
+    :remove => if read_file_bytes("life") is not none { remove_file("life") }
+    :cut(size) => write_file("life", contents.first_items(size))
+    :change_byte(at) => if not contents.is_empty() {
+      contents[Int(at) % contents.size] ^= 1
+      write_file("life", contents)
+    }
+    :add_byte(byte) => write_file("life", contents + [byte])
+    :put_back => write_file("life", latest)
+    :put_older_copy => write_file("life", older)
+    :put_other_life => {
+      _ = run_command("--seed 2 --save other")
+      write_file("life", read_file_bytes("other") else panic("nothing was saved"))
+    }
+    :open_in_other_game => _ = run_command("--save life")
+    :move_in_other_game => _ = run_command("--save life", input: "shed b\ngo\n")
+  }
+}
+
+// Returns what the game prints for these lines.
+fn ask(game: HostProcess, lines: Str) -> Text {
+  shown = game.stdout()
+  game.type_text(lines)
+  wait(1s)
+  game.stdout().trim_prefix(shown)
+}
+
+test "a life is called saved exactly when the next run takes it up where it was put down" (
+  has_moved: Bool,
+  meddlings: Meddlings,
+  leaving: Leaving,
+) with scenarios {
+  with_game(() => {
+    older = save_at_gull()
+    game = start_at_gull()
+    if has_moved { expect ask(game, "shed b\n").starts_with("You let go") }
+    latest = read_file_bytes("life") else panic("nothing was saved")
+    for meddling in meddlings { meddle(meddling, latest, older) }
+
+    found = read_file_bytes("life")
+    put_down = ask(game, "look\ndiary\n")
+    left = leave(game, leaving)
+    expect read_file_bytes("life") == found
+
+    is_taken_up = run_command("--save life", input: "diary\n").stdout == put_down + farewell
+    expect left == if is_taken_up { CommandResult { stdout: farewell } } else { not_saved }
   })
 }
