@@ -16,6 +16,7 @@
 10. A life that's put down and taken up, at any point, goes exactly as it would have in one sitting, and shows me nothing more.
 11. What a preview says of my young comes true when I say `go` and the wave goes that way.
 12. A preview costs nothing and changes nothing, however many I ask for.
+13. When the game says that my life is saved, that file takes it up just where I put it down.
 
 ## Other rules
 SPEC.md is a brief, so the game's numbers are ours. The game's `help` (src/help.txt) gives the costs and yields. These are the rules that it leaves out.
@@ -57,6 +58,6 @@ SPEC.md is a brief, so the game's numbers are ours. The game's `help` (src/help.
 ### Saving
 - `--save FILE` writes the life at its start, and after every tide, answer to a gull and `settle`, before the outcome is shown. If that write fails, the outcome isn't shown. Killing the game at any moment leaves a save that opens.
 - A life resumes at the same screen or gull's offer, with its whole diary, an empty plan and no introduction. A finished life shows its last page and closing hint again.
-- With `--save`, `quit` says only that the life is saved, and exits with 0. Neither that nor a refusal gives the seed, which would let the player look ahead.
+- With `--save`, `quit` reads FILE again. If it holds the life as it stands, the game says only that the life is saved, and exits with 0. Otherwise, or if FILE can't be read, it says on standard error that the life isn't saved, exits with 2, and leaves FILE as it was found, or missing. Neither these nor a refusal gives the seed or the last page, which would let the player look ahead.
 - The game exits with 2 and leaves FILE as it was if it's damaged, isn't a save, can't be written, or disagrees with a `--seed` or `--years` that was given. A file that can't be written is refused even for a finished life.
-- Of two games on one save, the first to move keeps it. The other exits with 2 at its next move.
+- Of two games on one save, the first to move keeps it. The other exits with 2 at its next move or `quit`. Only opening the save doesn't disturb the other game.

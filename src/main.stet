@@ -6,7 +6,7 @@ import cli
 import io
 import ./game { Game }
 import ./save { Problem }
-import ./save_file { SaveFile }
+import ./save_file { NotSaved, SaveFile }
 import ./senses { sense }
 import ./session { Session }
 import ./weather { Year }
@@ -17,8 +17,8 @@ claim never uses Game.whole_pool except [sense, Session.last_page]
 claim never uses Game.whole_weather except [sense]
 
 // A save holds them too, so its bytes are made only for its file.
-claim never uses bytes.encode except [SaveFile.holds, SaveFile.write]
-claim never uses bytes.encode_to except [SaveFile.holds, SaveFile.write]
+claim never uses bytes.encode except [SaveFile.last_held, SaveFile.confirm, SaveFile.write]
+claim never uses bytes.encode_to except [SaveFile.last_held, SaveFile.confirm, SaveFile.write]
 
 // Nor can they be found out by trying a move, except in `respond`, whose own claims rule that out.
 claim never uses Game.live except [Session.respond]
@@ -42,6 +42,9 @@ fn main() -> u8 {
   start(options) catch e {
     return match e {
       Problem(problem) => io.report(2, "five-arms: can't use the --save file: {problem.message}")
+      NotSaved(:changed) =>
+        io.report(2, "five-arms: the life isn't saved: the --save file no longer holds it")
+      NotSaved(:unreadable(reason)) => io.report(2, "five-arms: the life isn't saved: {reason}")
       io.Error(reason) => io.report(2, "five-arms: {reason}")
     }
   }
@@ -72,8 +75,10 @@ fn play(opening: Str, take session: Session, take file: SaveFile?) {
   while not session.is_over() {
     line = if input.read_line() is some(typed) { typed.utf8_lossy() } else { "quit" }
     reply = session.respond(line) catch refusal { refusal.message }
-    if edit file is some(kept) and not kept.holds(session.to_save()) {
-      kept.write(session.to_save())
+    if edit file is some(kept) {
+      life = session.to_save()
+      if not kept.last_held(life) { kept.write(life) }
+      if session.has_quit { kept.confirm(life) }  // The reply says that the life is saved.
     }
 
     show(reply)

@@ -22,7 +22,24 @@ fn has_mark(path: Path) -> Bool {
 // Returns none if there's no file yet.
 pub fn SaveFile.read(self) -> Save? { save.decode(try @last.bytes) }
 
-pub fn SaveFile.holds(self, life: Save) -> Bool { @last.bytes == save.encode(life) }
+// This doesn't look at the file, which may have changed since. `confirm` does.
+pub fn SaveFile.last_held(self, life: Save) -> Bool { @last.bytes == save.encode(life) }
+
+pub type NotSaved = changed | unreadable(io.Error)
+
+// Fails unless the file holds this life now.
+pub fn SaveFile.confirm(self, life: Save) {
+  claim never uses files except [files.read]
+
+  is_held = has_contents(@path, save.encode(life)) catch e { fail NotSaved.unreadable(e) }
+  if not is_held { fail NotSaved.changed }
+}
+
+// A pipe or a huge file may have taken the name, and isn't read.
+fn has_contents(path: Path, contents: [u8]) -> Bool {
+  found = io.stat(path) else return false
+  found.kind == :file and found.size == contents.size and io.read(path) == contents
+}
 
 // Replaces the whole file in one step, unless another game has saved its own moves there.
 pub fn SaveFile.write(edit self, life: Save) {

@@ -1,7 +1,7 @@
 // These tests run the real main with --save, on a simulated machine.
 import server/scenarios {
-  CommandResult, HostProcess, becomes_true, check_all_or_nothing, read_file_bytes, remove_file,
-  run_command, set_disk_fault, start_command, wait, write_file,
+  CommandResult, HostProcess, becomes_true, check_all_or_nothing, main_host, read_file_bytes,
+  remove_file, run_command, set_disk_fault, start_command, wait, write_file,
 }
 import ./main
 import ./outcome { to_second_moon }
@@ -220,6 +220,17 @@ test "a life isn't called saved once another game has moved, and that move is ke
     expect leave(game, :quit) == not_saved
     resumed = sitting("")
     expect moved.ends_with(resumed) and not resumed.contains("Tide 11 of 36")
+  })
+}
+
+test "a life whose file can't be read isn't called saved, and the reason is given" with scenarios {
+  with_game(() => {
+    game = start_at_tide_11()
+    main_host().edit_disk(disk => disk.denied.push("life"))
+    expect leave(game, :quit) == CommandResult {
+      exit_code: 2,
+      stderr: "five-arms: the life isn't saved: \"life\": access is denied\n",
+    }
   })
 }
 

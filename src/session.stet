@@ -33,7 +33,7 @@ pub type Session {
   game: Game,
   diary: Diary,
   plan: Plan = Plan {},
-  has_quit: Bool = false,
+  pub readonly has_quit: Bool = false,
   is_saved: Bool,  // If so, quitting puts the life down and doesn't end it.
 }
 

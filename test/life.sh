@@ -36,3 +36,20 @@ for other in pipe folder /dev/zero; do
   "$PROGRAM" --save "$other" < /dev/null 2> reason || code=$?
   [ "$code" = 2 ] && grep -qF "isn't a saved life" reason || complain "$other: $(cat reason)"
 done
+
+# Nor is it read if it takes the save's place while the game waits, and quit says so.
+for make_other in mkfifo mkdir; do
+  rm -rf swapped shown
+  code=0
+  {
+    tries=0
+    until grep -qs 'Tide 1 of 36' shown || [ "$tries" = 300 ]; do
+      tries=$((tries + 1))
+      sleep 0.1
+    done
+    rm swapped
+    "$make_other" swapped
+    echo quit
+  } | "$PROGRAM" --save swapped > shown 2> reason || code=$?
+  [ "$code" = 2 ] && grep -qF "isn't saved" reason || complain "$make_other: $(cat reason)"
+done
