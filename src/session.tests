@@ -32,6 +32,42 @@ test "a refused line leaves the plan and the tide as they were" {
   expect session.plan == before.plan and session.game.tide == 1
 }
 
+const pry_twice = "Give one pry order to a line, with all its arms, as in: pry mussels a b"
+const regrow_twice = "Give one regrow order to a line, with all its arms, as in: regrow b c"
+
+test "a line with two orders of one kind is refused, and costs nothing" {
+  var session = Session.new(1)
+  preview = session.respond("spawn 5")
+  expect session.refusal("pry limpets a, pry limpets b, go") == pry_twice
+  expect session.refusal("crawl b2, c a2") == "Give one crawl order to a line."
+  expect session.refusal("spawn 3, pry limpets a, spawn 3") == "Give one spawn order to a line."
+  expect session.game.tide == 1 and session.respond("") == preview
+  expect preview.starts_with("Plan: stay at c2.\n") and preview.contains("(75 young)")
+}
+
+test "an order is replaced on a later line, or after clear" {
+  var session = Session.new(1)
+  _ = session.respond("pry limpets a")
+  expect session.respond("pry limpets b").contains("pry with arm b to open 1 limpet for 3 food")
+  expect session.respond("pry limpets a, clear, pry limpets a b, go").contains("in: 9 food.")
+}
+
+test "two arms regrow by one order, and not by two" {
+  var session = Session.new(gull_seed)
+  for line in [
+    "crawl c1, pry mussels a b, go",
+    "shed b",
+    "regrow b, spawn 5, go",
+    "crawl b1, pry mussels a c, go",
+    "shed c",
+  ] {
+    _ = session.respond(line)
+  }
+
+  expect session.refusal("regrow b, regrow c, go") == regrow_twice and session.game.tide == 4
+  expect session.respond("regrow b c, go").contains("6 to regrow arms b, c")
+}
+
 test "a gull has to be answered, with one of the arms that it holds" {
   var session = Session.new(gull_seed)
   expect session.respond("crawl c1, go").contains("a GULL has you by arms b, a!")
