@@ -27,6 +27,11 @@ pub table Mistake | message: Str {
 }
 
 pub fn parse(line: Str) -> Command {
+  // No order on the line is dropped, whatever the plan was, unless the line says clear after it.
+  claim if succeeds and result is :plan(given, _) {
+    every earlier: Plan { has_every_order(revise(earlier, given), given) }
+  }
+
   lower = line.lower_ascii()
   parts = lower.split(',').map(part => part.words().list()).filter(words => not words.is_empty())
   if parts is [words] and parse_alone(words) is some(command) { return command }
@@ -38,6 +43,24 @@ pub fn parse(line: Str) -> Command {
   }
 
   :plan(orders, then_go)
+}
+
+spec fn has_every_order(plan: Plan, orders: [Order]) -> Bool {
+  every i in 0..orders.size { has_order(plan, orders[i]) or is_cleared(orders, i) }
+}
+
+spec fn has_order(plan: Plan, order: Order) -> Bool {
+  match order {
+    :crawl(place) => plan.destination == place
+    :pry(hunt) => plan.hunt == hunt
+    :regrow(arms) => plan.regrow == arms
+    :spawn(spawning) => plan.spawn == spawning
+    :clear => true
+  }
+}
+
+spec fn is_cleared(orders: [Order], at: Int) -> Bool {
+  any later in 0..orders.size { later > at and orders[later] is :clear }
 }
 
 // Reads the commands that need a line to themselves.

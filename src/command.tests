@@ -62,6 +62,44 @@ test "orders mean the same on one line or on two" (first: List<Order>, second: L
   expect revise(revise(Plan {}, first), second) == revise(Plan {}, first + second)
 }
 
+// Each kind of order, in full and for short.
+table Phrase | kind: Str | text: Str {
+  crawl_b2   | "crawl"   | "crawl b2"
+  crawl_a2   | "crawl"   | "c a2"
+  pry_a      | "pry"     | "pry limpets a"
+  pry_b      | "pry"     | "P m b"
+  regrow_b   | "regrow"  | "regrow b"
+  regrow_cd  | "regrow"  | "r cd"
+  spawn_none | "spawn"   | "spawn 0"
+  spawn_all  | "spawn"   | "s all"
+  clear      | "clear"   | "clear"
+}
+
+type Phrases = List<Phrase> where it.size <= 7
+
+fn orders_on(line: Str) -> List<Order> {
+  :plan(orders, _) = parse(line) else panic("not a plan: {line}")
+  orders
+}
+
+test "a line keeps all its orders, or is refused for a kind that it repeats before a clear" (
+  phrases: Phrases,
+  then_go: Bool,
+) {
+  line = phrases.map(phrase => phrase.text).join(", ") + if then_go { ", go" } else { "" }
+  stretches = phrases.split_where(phrase => phrase == :clear)
+  repeated = ["crawl", "pry", "regrow", "spawn"].filter(kind => {
+    stretches.any(stretch => stretch.count(phrase => phrase.kind == kind) > 1)
+  })
+
+  orders = orders_on(line) catch mistake {
+    expect repeated.any(kind => mistake.message.contains("one {kind} order"))
+    return
+  }
+
+  expect repeated.is_empty() and orders == phrases.flat_map(phrase => orders_on(phrase.text))
+}
+
 test "any line is read or refused, with no panic" (line: Text) {
   _ = parse(line) catch _ {}
 }
