@@ -17,6 +17,7 @@
 11. What a preview says of my young comes true when I say `go` and the wave goes that way.
 12. A preview costs nothing and changes nothing, however many I ask for.
 13. When the game says that my life is saved, that file takes it up just where I put it down.
+14. No order on an accepted line is dropped, unless that line says `clear` after it.
 
 ## Other rules
 SPEC.md is a brief, so the game's numbers are ours. The game's `help` (src/help.txt) gives the costs and yields. These are the rules that it leaves out.
@@ -28,7 +29,8 @@ SPEC.md is a brief, so the game's numbers are ours. The game's `help` (src/help.
 - A preview gives the food and the gull's odds for holding on, for being torn off, or for both if the wave may go either way.
 - Each outcome that spawns food gives its young beside that food, even if they're 0, and any other says nothing of young. They're counted as the tide will count them, with the yearlings that are placed so far.
 - If some places aren't sensed, the young are a range, from all of those being choked to all being open. A hunt in such a place gives food and young only for finding nothing, and for being torn off.
-- A plan lasts one tide, and a later order replaces an earlier one of its kind.
+- A plan lasts one tide, and an order on a later line replaces an earlier one of its kind.
+- A line with two orders of one kind and no `clear` between them is refused, even if they're alike or a `clear` follows. The refusal names the kind, and for `pry` and `regrow` shows several arms in one order. A line with several mistakes is told of the first.
 - A grip that equals the wave holds. A starfish that's torn off lands on the floor of that side, and its hunt doesn't count. It still regrows and spawns as planned, and meets the gull where it lands.
 - Any hunt restarts that bed's growth, even one for other prey or one that finds nothing.
 - A bed's neighbors are the places one step away. Any that's choked after the yearlings' meals doubles its growth, and a second adds nothing.

@@ -24,6 +24,10 @@ pub table Mistake | message: Str {
   shed            | "Name one arm to shed, as in: shed c"
   settle          | "On a line of its own, name places from a1 to e3, as in: settle a2 b2"
   early_go        | "Put go at the end of the line."
+  crawl_twice     | "Give one crawl order to a line."
+  pry_twice       | "Give one pry order to a line, with all its arms, as in: pry mussels a b"
+  regrow_twice    | "Give one regrow order to a line, with all its arms, as in: regrow b c"
+  spawn_twice     | "Give one spawn order to a line."
 }
 
 pub fn parse(line: Str) -> Command {
@@ -38,11 +42,39 @@ pub fn parse(line: Str) -> Command {
 
   var orders = List<Order>(), then_go = false
   for words in parts {
+    invariant has_no_clash(orders)
+
     if then_go { fail Mistake.early_go }
-    if words is ["go" | "g"] { then_go = true } else { orders.push(parse_order(words)) }
+    if words is ["go" | "g"] { then_go = true } else { add_order(edit orders, parse_order(words)) }
   }
 
   :plan(orders, then_go)
+}
+
+// Fails if the order would replace one that the line has given since its last clear.
+fn add_order(edit orders: List<Order>, order: Order) {
+  claim if succeeds and has_no_clash(old orders) { has_no_clash(orders) }
+
+  for earlier in reverse orders {
+    if earlier is :clear { break }
+    if clash(earlier, order) is some(mistake) { fail mistake }
+  }
+
+  orders.push(order)
+}
+
+table clash(earlier: Order, later: Order) -> Mistake? {
+  :crawl(_)  | :crawl(_)  => :crawl_twice
+  :pry(_)    | :pry(_)    => :pry_twice
+  :regrow(_) | :regrow(_) => :regrow_twice
+  :spawn(_)  | :spawn(_)  => :spawn_twice
+  _          | _          => none
+}
+
+spec fn has_no_clash(orders: [Order]) -> Bool {
+  every j in 0..orders.size {
+    every i in 0..j { clash(orders[i], orders[j]) is none or is_cleared(orders, i) }
+  }
 }
 
 spec fn has_every_order(plan: Plan, orders: [Order]) -> Bool {
@@ -127,7 +159,13 @@ fn parse_spawning(words: [Str]) -> Spawning? {
 
 // Returns the plan with each order in place of the last one of its kind.
 pub fn revise(take plan: Plan, orders: [Order]) -> Plan {
-  for order in orders {
+  claim if has_no_clash(orders) { has_every_order(result, orders) }
+
+  for at, order in orders {
+    invariant if has_no_clash(orders) {
+      every i in 0..at { has_order(plan, orders[i]) or is_cleared(orders, i) }
+    }
+
     match order {
       :crawl(place) => plan.destination = place
       :pry(hunt) => plan.hunt = hunt

@@ -6,6 +6,8 @@ Plan each tide with any of these orders, and then say go:
   clear              Start the plan again.
   go                 Let the tide come in.
 Commas join orders. First letters will do, except for clear: c b2, p m ab, g
+A line with two orders of one kind is refused, unless clear comes between them.
+An order on a later line replaces the earlier one of its kind.
 At any time: look, diary, help, quit
 While you plan, on a line of its own:
   settle a2 b2       Place waiting yearlings, one to a place. Free, and final.

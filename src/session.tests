@@ -118,6 +118,12 @@ test "the help says that a preview counts the young" {
   expect session.respond("help").contains("A preview counts them, as a range if")
 }
 
+test "the help says what comes of two orders of one kind" {
+  var session = Session.new(1)
+  expect session.respond("help").contains("A line with two orders of one kind is refused")
+  expect session.respond("help").contains("An order on a later line replaces the earlier one")
+}
+
 // Returns a starfish at c1 with 4 food and no arm b, under a gull from side c.
 fn lean_session() -> Session {
   var session = Session.new(gull_seed)

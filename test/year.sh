@@ -71,6 +71,9 @@ wait $!
   printf '\377\000\n'
   yes 'spawn 1,' | head -n 1000000 | tr -d '\n'
   echo go
+  yes 'spawn 2, clear,' | head -n 500000 | tr -d '\n'
+  echo spawn 1, go
 } | "$PROGRAM" --seed 1 > odd
 expect_text odd "That isn't a command."
+expect_text odd 'Give one spawn order to a line.'
 expect_text odd '2 to live, 1 to spawn.'
