@@ -55,6 +55,12 @@ fn after_lines(count: Size) -> Session {
   session
 }
 
+fn at_second_moon() -> Session {
+  var session = Session.new(7, years: 5)
+  for line in to_second_moon.lines() { _ = session.respond(line) }
+  session
+}
+
 // Returns the reply, with its wrapped lines joined.
 fn say(edit session: Session, line: Str) -> Text { session.respond(line).replace("\n    ", " ") }
 
@@ -108,14 +114,36 @@ test "the moon triples a preview's young" {
 }
 
 test "a yearling adds to a preview's young only if its meal opens the place" {
-  var session = Session.new(7, years: 5)
-  for line in to_second_moon.lines() { _ = session.respond(line) }
+  var session = at_second_moon()
   expect say(edit session, "spawn 10").contains("(240 young)")
   _ = session.respond("settle b1")
   expect say(edit session, "").contains("(240 young)")
   _ = session.respond("settle b2")
   expect say(edit session, "").contains("(270 young)")
   expect say(edit session, "go").contains(" 270 young find room")
+}
+
+test "settling ends with the plan's new preview, as an empty line gives it" {
+  var session = at_second_moon()
+  expect say(edit session, "spawn 10").contains("(240 young)")
+  for (place, young) in [("b1", 240), ("b2", 270)] {
+    reply = session.respond("settle {place}")
+    screen = session.respond("look")
+    expect reply == "A yearling has settled at {place}.\n\n{screen}\n{session.respond("")}"
+    expect reply.contains("({young} young)")
+  }
+
+  expect say(edit session, "go").contains(" 270 young find room")
+}
+
+test "settling shows no preview while there's no plan" {
+  var session = at_second_moon()
+  for line in each("", "look", "spawn 10\nclear", "spawn 0").split('\n') {
+    _ = session.respond(line)
+  }
+
+  expect session.respond("settle b1 b2")
+    == "Yearlings have settled at b1, b2.\n\n{session.respond("look")}"
 }
 
 test "previews leave the life as it was, however many are asked for" {
