@@ -10,7 +10,7 @@ import ./side { Side }
 import ./transcript { line_for }
 import ./weather { Year, strike_odds }
 
-// A plan's preview, and then the reply to go, with what really happened.
+// The last preview of a plan, and then the reply to go, with what really happened.
 data Previewed { plan: Plan, preview: Text, reply: Text, report: Report, before: Game, after: Game }
 
 // Makes the same moves in a session and in a bare game, until the life ends.
@@ -21,10 +21,7 @@ fn play_life(seed: Int, years: Year = 1) -> List<Previewed> {
   player = Player { minds_gulls: years > 1, regrows: rng.below(2) == 0 }
   while game.phase is :planning {
     if game.yearlings.waiting > 0 and rng.below(3) == 0 {
-      free = places.filter(place => not game.yearlings.placed.has(place))
-      place = free[rng.below(free.size)]
-      _ = session.respond("settle {place.name()}")
-      game.settle([place])
+      _ = session.respond(settle_one(edit game, edit rng))
     }
 
     plan = if rng.below(100) < whim_odds {
@@ -33,7 +30,12 @@ fn play_life(seed: Int, years: Year = 1) -> List<Previewed> {
       player.choose(sense(game))
     }
 
-    preview = session.respond(line_for(plan).trim_suffix(", go"))
+    var preview = session.respond(line_for(plan).trim_suffix(", go"))
+    while rng.below(3) > 0 {
+      aside = session.respond(any_aside(edit game, edit rng)) catch refusal { refusal.message }
+      if aside.find_bytes("Plan: ") is some(at) { preview = aside[at..] }
+    }
+
     reply = session.respond("go")
     before = copy game
     report = game.live(plan)
@@ -47,6 +49,22 @@ fn play_life(seed: Int, years: Year = 1) -> List<Previewed> {
   }
 
   tides
+}
+
+// Places a yearling, often where its meal would open a place, and returns the line for that.
+fn settle_one(edit game: Game, edit rng: Rng) -> Text {
+  free = places.filter(place => not game.yearlings.placed.has(place))
+  barely_choked = free.filter(place => game.whole_pool().at(place).mussels == 6)
+  choices = if barely_choked.is_empty() or rng.below(2) == 0 { free } else { barely_choked }
+  place = choices[rng.below(choices.size)]
+  game.settle([place])
+  "settle {place.name()}"
+}
+
+// Makes up a line that may come between a preview and go, and that keeps the plan.
+fn any_aside(edit game: Game, edit rng: Rng) -> Text {
+  if game.yearlings.waiting > 0 and rng.below(5) == 0 { return settle_one(edit game, edit rng) }
+  ["look", "help", "cling", "settle a1 a1", "spawn 1, spawn 2"][rng.below(5)]
 }
 
 // Makes up a plan that's allowed, however unwise.

@@ -99,6 +99,12 @@ pub fn Session.respond(edit self, line: Str) -> Text {
     } and @has_quit == (old @has_quit or asked is :quit)
   }
 
+  // A plan that's under way is previewed again whenever it or the game changes.
+  claim if succeeds and (old @game).phase is :planning and @plan != Plan {} {
+    (@plan == old @plan and identical(@game, old @game))
+      or narration.preview(view: sense(@game), plan: @plan) returned _
+  }
+
   claim @is_saved == old @is_saved and @seed == old @seed
 
   // Nothing changes the game before the move does.
