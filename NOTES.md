@@ -14,7 +14,7 @@
 8. A new year gives me nothing back: no scar heals, no food appears, and no bed is reset.
 9. A yearling's meal is never my food, and its bed never grows, nor falls below 3 by its eating.
 10. A life that's put down and taken up, at any point, goes exactly as it would have in one sitting, and shows me nothing more.
-11. What a preview says of my young comes true when I say `go` and the wave goes that way.
+11. What the last preview of my plan said of my young comes true when I say `go` and the wave goes that way, whatever I've settled meanwhile.
 12. A preview costs nothing and changes nothing, however many I ask for.
 13. When the game says that my life is saved, that file takes it up just where I put it down.
 14. No order on an accepted line is dropped, unless that line says `clear` after it.
@@ -53,6 +53,7 @@ SPEC.md is a brief, so the game's numbers are ours. The game's `help` (src/help.
 ### Yearlings
 - Only the year just ended counts toward yearlings, and they don't lower the count of young.
 - `settle` works on any tide, but not while a gull has hold. It's free and final, takes no tide and keeps the plan. The whole line is refused if it names no place, a place twice, a place that has a yearling, or more places than there are yearlings waiting.
+- If a plan is under way, the reply to `settle` ends with its new preview, as an empty line gives it. A plan that asks for nothing, as after `clear` or just `spawn 0`, isn't under way.
 - A yearling eats even if the starfish is torn off, and its meals aren't reported. It eats no other prey, nothing harms it, and the starfish may still hunt there.
 - From the second year, the screen says how many are waiting. The map marks those that are placed, even on blind sides.
 - They all leave when their year is survived, placed or not. The diary notes their placing and leaving.

@@ -164,7 +164,7 @@ fn Session.follow(edit self, orders: [Order], then_go: Bool) -> Text {
 
   if not then_go {
     @plan = revised
-    return narration.preview(sense(@game), @plan) + "Add or change an order, or say go.\n"
+    return @preview()
   }
 
   start = sense(@game)
@@ -172,6 +172,10 @@ fn Session.follow(edit self, orders: [Order], then_go: Bool) -> Text {
   @diary.note_report(start.tide, @game.body, report)
   @plan = Plan {}
   "{narration.report_text(report)}\n{@carry_on(start)}"
+}
+
+fn Session.preview(self) -> Text {
+  narration.preview(sense(@game), @plan) + "Add or change an order, or say go.\n"
 }
 
 fn Session.shed(edit self, side: Side) -> Text {
@@ -206,7 +210,8 @@ fn Session.settle(edit self, chosen: [Place]) -> Text {
   @game.settle(chosen)
   news = narration.settling_text(chosen)
   @diary.note(@game.tide, @game.body, news)
-  "{news}\n\n{@situation()}"
+  reply = "{news}\n\n{@situation()}"
+  if @plan == Plan {} { reply } else { "{reply}\n{@preview()}" }
 }
 
 fn gull_first() -> Refusal {
