@@ -68,6 +68,15 @@ test "two arms regrow by one order, and not by two" {
   expect session.respond("regrow b c, go").contains("6 to regrow arms b, c")
 }
 
+test "a comma between arms gets advice on spaces, and c with a place is still a crawl" {
+  var session = Session.new(1)
+  advice = "Arms are separated by spaces, not commas, as in:"
+  expect session.refusal(each("pry mussels a, b", "pry mussels a, c")) == "{advice} pry mussels a c"
+  expect session.refusal("regrow a, c, go") == "{advice} regrow a c"
+  expect session.respond("pry mussels a, c b2")
+    .starts_with("Plan: crawl to b2, and pry with arm a to open 1 mussel for 4 food.\n")
+}
+
 test "a gull has to be answered, with one of the arms that it holds" {
   var session = Session.new(gull_seed)
   expect session.respond("crawl c1, go").contains("a GULL has you by arms b, a!")
