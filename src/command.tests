@@ -100,6 +100,37 @@ test "a line keeps all its orders, or is refused for a kind that it repeats befo
   expect repeated.is_empty() and orders == phrases.flat_map(phrase => orders_on(phrase.text))
 }
 
+type Gaps = List<(Bool, Side)> where it.size <= 4
+
+test "arms are read with spaces between them, and any comma there gets an example of that" (
+  first: Side,
+  others: Gaps,
+) {
+  opening = each("pry mussels", "P l", "regrow", "crawl b2, r", "r a, p c")
+  var line = "{opening} {first.name}"
+  for (has_comma, side) in others { line.add("{if has_comma { "," } else { "" }} {side.name}") }
+  line.add(each("", ", spawn 1, go"))
+
+  _ = parse(line) catch mistake {
+    (advice, some(example)) = mistake.message.cut_text(", as in: ") else panic("no example")
+    expect others.any(gap => gap.0) and advice == "Arms are separated by spaces, not commas"
+    expect example[0] == if opening is "regrow" | "crawl b2, r" { 'r' } else { 'p' }
+    expect orders_on(example).size == 1
+    return
+  }
+
+  expect not others.any(gap => gap.0)
+}
+
+test "what isn't a lone arm just after pry or regrow keeps its own mistake" {
+  expect parse(each("c", "spawn 1, c", "r a, clear, c", "r a, c f1", "r a, crawl")) fails :crawl
+  expect parse(
+    each("a", "crawl b2, a", "regrow a, f", "regrow a, bad", "regrow a, b2")
+  ) fails :unknown
+  expect parse("pry mussels, a") fails :pry
+  expect parse("regrow a, go, b") fails :early_go
+}
+
 test "any line is read or refused, with no panic" (line: Text) {
   _ = parse(line) catch _ {}
 }
