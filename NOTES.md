@@ -31,6 +31,7 @@ SPEC.md is a brief, so the game's numbers are ours. The game's `help` (src/help.
 - If some places aren't sensed, the young are a range, from all of those being choked to all being open. A hunt in such a place gives food and young only for finding nothing, and for being torn off.
 - A plan lasts one tide, and an order on a later line replaces an earlier one of its kind.
 - A line with two orders of one kind and no `clear` between them is refused, even if they're alike or a `clear` follows. The refusal names the kind, and for `pry` and `regrow` shows several arms in one order. A line with several mistakes is told of the first.
+- A lone letter from a to e that a comma has cut off from a `pry` or `regrow` order is refused, with advice on spaces and an example. So are several, as in `pry mussels a, b c`. `pry mussels a, c b2` is a crawl to b2.
 - A grip that equals the wave holds. A starfish that's torn off lands on the floor of that side, and its hunt doesn't count. It still regrows and spawns as planned, and meets the gull where it lands.
 - Any hunt restarts that bed's growth, even one for other prey or one that finds nothing.
 - A bed's neighbors are the places one step away. Any that's choked after the yearlings' meals doubles its growth, and a second adds nothing.

@@ -28,6 +28,8 @@ pub table Mistake | message: Str {
   pry_twice       | "Give one pry order to a line, with all its arms, as in: pry mussels a b"
   regrow_twice    | "Give one regrow order to a line, with all its arms, as in: regrow b c"
   spawn_twice     | "Give one spawn order to a line."
+  pry_comma       | "Arms are separated by spaces, not commas, as in: pry mussels a c"
+  regrow_comma    | "Arms are separated by spaces, not commas, as in: regrow a c"
 }
 
 pub fn parse(line: Str) -> Command {
@@ -45,10 +47,21 @@ pub fn parse(line: Str) -> Command {
     invariant has_no_clash(orders)
 
     if then_go { fail Mistake.early_go }
+    if orders.last() is some(order) and stray_arms(order, words) is some(mistake) { fail mistake }
     if words is ["go" | "g"] { then_go = true } else { add_order(edit orders, parse_order(words)) }
   }
 
   :plan(orders, then_go)
+}
+
+// Finds arms that a comma has cut off from their order. `c b2` is a crawl, and not arms.
+fn stray_arms(order: Order, words: [Str]) -> Mistake? {
+  if words.any(word => Side.from_name(word) is none) { return none }
+  match order {
+    :pry(_) => :pry_comma
+    :regrow(_) => :regrow_comma
+    :crawl(_) | :spawn(_) | :clear => none
+  }
 }
 
 // Fails if the order would replace one that the line has given since its last clear.
