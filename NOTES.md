@@ -1,7 +1,7 @@
 # Notes
 
 ## Open questions
-- **What should a preview say of young while a side is blind?** For now, a range, such as "120-150 young". An exact count would tell the player how many hidden places are choked, for free, which rule 6 forbids. The alternative is to relax rule 6 and give the exact count.
+None.
 
 ## Rules that must always hold
 1. A shed arm takes exactly its own reserves with it. My other arms keep all that they had, and the shed one never grows as long again.
