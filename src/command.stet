@@ -174,11 +174,7 @@ fn parse_spawning(words: [Str]) -> Spawning? {
 pub fn revise(take plan: Plan, orders: [Order]) -> Plan {
   claim if has_no_clash(orders) { has_every_order(result, orders) }
 
-  for at, order in orders {
-    invariant if has_no_clash(orders) {
-      every i in 0..at { has_order(plan, orders[i]) or is_cleared(orders, i) }
-    }
-
+  for order in orders {
     match order {
       :crawl(place) => plan.destination = place
       :pry(hunt) => plan.hunt = hunt
