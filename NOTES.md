@@ -1,23 +1,17 @@
 # Notes
 
-## Open questions
-None.
-
 ## Rules that must always hold
 1. A shed arm takes exactly its own reserves with it. My other arms keep all that they had, and the shed one never grows as long again.
 2. Regrowth is gradual and paid for. An arm gains at most one length a tide, and each length costs food that I ate.
-3. Food never comes from nowhere, and is never spent twice. What goes to regrowth can't also go to spawning.
-4. An arm that pries doesn't grip. A wave tears me off only if it's stronger than the arms that are left on the rock.
-5. Mussels spread wherever I stop hunting, and never where I've just hunted. A yearling's place counts as hunted on every tide.
+3. An arm that pries doesn't grip. A wave tears me off only if it's stronger than the arms that are left on the rock.
+4. Food never comes from nowhere, nor from a yearling's meal, and is never spent twice. What goes to regrowth can't also go to spawning.
+5. Mussels spread wherever I stop hunting, and never where I've just hunted or have a yearling. A yearling never eats its bed below 3.
 6. I know only what my arms can sense. A side whose arm has no eye is hidden from me, and yearlings lend me no senses. Only the count of young, once they've settled, may reflect the blind sides.
-7. A line that the game refuses costs me nothing.
-8. A new year gives me nothing back: no scar heals, no food appears, and no bed is reset.
-9. A yearling's meal is never my food, and its bed never grows, nor falls below 3 by its eating.
-10. A life that's put down and taken up, at any point, goes exactly as it would have in one sitting, and shows me nothing more.
-11. What the last preview of my plan said of my young comes true when I say `go` and the wave goes that way, whatever I've settled meanwhile.
-12. A preview costs nothing and changes nothing, however many I ask for.
-13. When the game says that my life is saved, that file takes it up just where I put it down.
-14. No order on an accepted line is dropped, unless that line says `clear` after it.
+7. A refused line or a preview costs me nothing and leaves my life as it was, however many there are.
+8. No order on an accepted line is dropped, unless that line says `clear` after it.
+9. What the last preview of my plan said of my young comes true when I say `go` and the wave goes that way, whatever I've settled meanwhile.
+10. A new year gives me nothing back: no scar heals, no food appears, and no bed is reset.
+11. When the game says that my life is saved, that file takes it up just where I put it down. At whatever point that was, the life goes on exactly as it would have in one sitting, and shows me nothing more.
 
 ## Other rules
 SPEC.md is a brief, so the game's numbers are ours. The game's `help` (src/help.txt) gives the costs and yields. These are the rules that it leaves out.
