@@ -1,53 +1,7 @@
 // The young that previews give, read as a player would read them.
+import ./moves { first_year, to_second_moon }
 import ./save
 import ./session { Session }
-import ./years { first_year }
-
-// With seed 7, these moves reach the moon of tide 6 in the second year, with yearlings waiting.
-pub const to_second_moon = """
-  crawl c1, pry mussels abc, go
-  crawl b1, pry mussels abc, go
-  crawl b2, pry mussels abc, spawn 3, go
-  crawl a1, pry mussels ab, spawn 8, go
-  crawl a3, pry clams abc, spawn 8, go
-  crawl b3, pry clams abc, spawn 46, go
-  crawl c3, pry clams abc, go
-  crawl d3, pry clams abc, go
-  crawl c2, pry mussels abc, go
-  crawl d1, pry mussels ab, go
-  crawl b1, pry mussels ab, spawn 8, go
-  crawl b3, pry mussels ab, spawn 46, go
-  crawl c3, pry clams abc, go
-  crawl b3, pry clams abc, go
-  crawl a3, pry clams abc, go
-  crawl a1, pry mussels abc, go
-  crawl a2, pry mussels abc, spawn 8, go
-  crawl e2, pry mussels abc, spawn 46, go
-  crawl e3, pry clams abc, go
-  crawl e3, pry mussels ab, go
-  crawl d3, pry mussels a, go
-  crawl d3, pry clams abc, go
-  crawl e3, pry mussels a, go
-  crawl a3, pry mussels ab, spawn 18, go
-  crawl b3, pry clams abc, go
-  crawl b3, pry clams abc, go
-  crawl c3, pry clams abc, go
-  shed d
-  crawl c2, pry mussels abc, regrow d, go
-  crawl c3, pry mussels abc, regrow d, go
-  crawl e3, pry clams bcd, spawn 27, go
-  crawl b3, pry mussels ab, go
-  crawl a3, pry clams bcd, go
-  crawl e2, pry mussels ab, go
-  crawl a2, pry mussels ab, go
-  crawl e2, pry mussels ab, go
-  crawl a2, pry mussels abc, spawn all, go
-  crawl c2, pry mussels abc, go
-  crawl b2, pry mussels abc, regrow d, go
-  crawl a3, pry clams abc, regrow d, go
-  crawl d3, pry mussels abc, go
-  crawl b3, pry clams abc, go
-  """
 
 fn after_lines(count: Size) -> Session {
   var session = Session.new(1)

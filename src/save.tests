@@ -1,7 +1,7 @@
+import ./moves { first_year }
 import ./session { Session }
 import ./transcript { play_life }
 import ./weather { Year }
-import ./years { first_year }
 
 fn reopened(session: Session) -> Session { Session.resume(decode(encode(session.to_save()))) }
 

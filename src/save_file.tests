@@ -4,8 +4,7 @@ import server/scenarios {
   remove_file, run_command, set_disk_fault, start_command, wait, write_file,
 }
 import ./main
-import ./outcome { to_second_moon }
-import ./years { first_year }
+import ./moves { first_year, five_years }
 
 fn with_game(scene: fn()) { scenarios.run(main.main, autostart: false, scene) }
 
@@ -161,7 +160,7 @@ test "of two games on one save, the second to move is stopped" with scenarios {
 
 fn start_at_tide_11() -> HostProcess {
   game = start_command("--seed 7 --years 5 --save life")
-  for line in to_second_moon.lines()[..10] { game.type_text("{line}\n") }
+  for line in five_years.lines()[..10] { game.type_text("{line}\n") }
   expect becomes_true(1s, () => game.stdout().contains("Tide 11 of 36"))
   game
 }

@@ -7,47 +7,7 @@ expect_text() {
 }
 
 # A whole year, from the first tide to the diary's last page.
-"$PROGRAM" --seed 1 > year <<'MOVES'
-crawl c1, pry mussels abc, go
-shed a
-crawl c1, pry mussels b, regrow a, go
-crawl b1, pry mussels bc, regrow a, go
-shed b
-crawl b1, pry mussels c, regrow ab, go
-crawl a1, pry mussels cd, regrow ab, go
-crawl a2, pry mussels cd, regrow b, spawn 18, go
-crawl a3, pry clams abc, regrow b, go
-crawl a1, pry mussels cd, go
-crawl b2, pry mussels cde, go
-crawl c3, pry clams abc, go
-crawl b3, pry clams abc, go
-crawl d3, pry clams abc, spawn 44, go
-crawl a3, pry clams abc, go
-crawl a2, pry mussels cde, go
-crawl e3, pry clams abc, go
-crawl d3, pry clams abc, go
-crawl c3, pry clams abc, go
-crawl b3, pry clams abc, spawn 46, go
-crawl b3, pry mussels cd, go
-crawl a3, pry mussels cd, go
-crawl c3, pry mussels cd, go
-crawl d3, pry mussels c, go
-crawl e3, pry mussels c, go
-crawl d3, pry mussels c, spawn 19, go
-crawl a3, pry clams abc, go
-crawl e3, pry mussels cd, go
-crawl e3, pry mussels c, go
-crawl b3, pry clams abc, go
-crawl d3, pry clams abc, go
-crawl e3, pry clams abc, spawn 31, go
-crawl e2, pry mussels cde, go
-shed b
-crawl e2, pry mussels c, go
-crawl a2, pry limpets ac, go
-crawl a3, pry mussels c, go
-crawl e3, pry mussels c, go
-crawl e2, pry mussels cd, spawn all, go
-MOVES
+"$PROGRAM" --seed 1 < "$(dirname "$0")/one_year.txt" > year
 expect_text year "Tide  1  a0 b5 c5 d5 e5  Shed arm a to a gull, with 10 food in it."
 expect_text year "The end of winter."
 expect_text year "The year is over, and you're still on the rock. Young settled: 5,184."
