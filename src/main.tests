@@ -1,7 +1,6 @@
 // These tests run the real main on a simulated machine.
 import server/scenarios { run_command }
-
-fn with_game(scene: fn()) { scenarios.run(main, autostart: false, scene) }
+import ./helpers { with_game }
 
 test "a starfish that never hunts starves, and later lines are left unread" with scenarios {
   with_game(() => {

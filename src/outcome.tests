@@ -1,22 +1,11 @@
 // The young that previews give, read as a player would read them.
+import ./helpers { say, session_after }
 import ./moves { first_year, to_second_moon }
 import ./save
 import ./session { Session }
 
-fn after_lines(count: Size) -> Session {
-  var session = Session.new(1)
-  for line in first_year.lines()[..count] { _ = session.respond(line) }
-  session
-}
-
-fn at_second_moon() -> Session {
-  var session = Session.new(7, years: 5)
-  for line in to_second_moon.lines() { _ = session.respond(line) }
-  session
-}
-
-// Returns the reply, with its wrapped lines joined.
-fn say(edit session: Session, line: Str) -> Text { session.respond(line).replace("\n    ", " ") }
+fn after_lines(count: Size) -> Session { session_after(first_year.lines()[..count], seed: 1) }
+fn at_second_moon() -> Session { session_after(to_second_moon.lines(), seed: 7, years: 5) }
 
 test "a preview counts the food that's really left to spawn" {
   var session = Session.new(1)

@@ -1,6 +1,7 @@
 // Checks what the player is told before each choice against what then happens, over whole lives.
 import random { Rng }
 import ./game { Game, Report }
+import ./helpers { between, unwrapped }
 import ./place { Prey, places }
 import ./plan { Hunt, Plan }
 import ./players { Player }
@@ -82,8 +83,6 @@ fn any_plan(game: Game, edit rng: Rng) -> Plan {
   }
 }
 
-fn unwrapped(text: Str) -> Text { text.replace("\n    ", " ") }
-
 // Returns the preview without the lines that begin with a condition which didn't come about.
 fn Previewed.promised(self) -> Text {
   held = @report.washed_to is none
@@ -96,12 +95,6 @@ fn Previewed.promised(self) -> Text {
         and (@report.meal() == 0 or not condition.contains("find nothing"))
     })
     .join("\n")
-}
-
-// Returns none if the opening isn't there.
-fn between(text: Str, opening: Str, closing: Str) -> Text? {
-  (_, rest) = text.cut_text(opening)
-  "{(try rest).cut_text(closing).0}"
 }
 
 test "a preview covers what then happens, and all that it says of that is true" (seed: u32) {

@@ -1,3 +1,4 @@
+import ./helpers { session_after }
 import ./moves { first_year }
 import ./session { Session }
 import ./transcript { play_life }
@@ -34,8 +35,7 @@ test "a plan isn't saved" {
 }
 
 fn second_year_save() -> List<u8> {
-  var session = Session.new(1, years: 2)
-  for line in first_year.lines() { _ = session.respond(line) }
+  var session = session_after(first_year.lines(), seed: 1, years: 2)
   _ = session.respond("settle a2")
   encode(session.to_save())
 }

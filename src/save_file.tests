@@ -3,10 +3,8 @@ import server/scenarios {
   CommandResult, HostProcess, becomes_true, check_all_or_nothing, main_host, read_file_bytes,
   remove_file, run_command, set_disk_fault, start_command, wait, write_file,
 }
-import ./main
+import ./helpers { with_game }
 import ./moves { first_year, five_years }
-
-fn with_game(scene: fn()) { scenarios.run(main.main, autostart: false, scene) }
 
 const into_gull = "crawl c1, pry mussels a b, go\n"
 const farewell = "The life is saved.\n\n"

@@ -1,10 +1,6 @@
 import random
+import ./helpers { refusal, session_after }
 import ./place { Height, Prey, food_in, places }
-
-fn Session.refusal(edit self, line: Str) -> Text? {
-  _ = @respond(line) catch refusal { return refusal.message }
-  none
-}
 
 // In this year, the first tide's gull catches a starfish at c1 by arms b and a.
 const gull_seed = 1
@@ -23,12 +19,12 @@ test "a refused line leaves the plan and the tide as they were" {
   var session = Session.new(1)
   _ = session.respond("pry limpets a")
   before = copy session
-  expect session.refusal("spawn 3, crawl a1, go") == "a1 is too far. You can crawl 2 steps."
-  expect session.refusal("crawl c1, go") == "No limpets live at c1, which is on the rim."
-  expect session.refusal("crawl c3, pry clam a b")
+  expect refusal(edit session, "spawn 3, crawl a1, go") == "a1 is too far. You can crawl 2 steps."
+  expect refusal(edit session, "crawl c1, go") == "No limpets live at c1, which is on the rim."
+  expect refusal(edit session, "crawl c3, pry clam a b")
     == "A clam takes a pull of 12, and that's only 10."
-  expect session.refusal("regrow a") == "Arm a can't grow any longer."
-  expect session.refusal(each("shed a", "cling")) == "No gull has hold of you."
+  expect refusal(edit session, "regrow a") == "Arm a can't grow any longer."
+  expect refusal(edit session, each("shed a", "cling")) == "No gull has hold of you."
   expect session.plan == before.plan and session.game.tide == 1
 }
 
@@ -38,9 +34,10 @@ const regrow_twice = "Give one regrow order to a line, with all its arms, as in:
 test "a line with two orders of one kind is refused, and costs nothing" {
   var session = Session.new(1)
   preview = session.respond("spawn 5")
-  expect session.refusal("pry limpets a, pry limpets b, go") == pry_twice
-  expect session.refusal("crawl b2, c a2") == "Give one crawl order to a line."
-  expect session.refusal("spawn 3, pry limpets a, spawn 3") == "Give one spawn order to a line."
+  expect refusal(edit session, "pry limpets a, pry limpets b, go") == pry_twice
+  expect refusal(edit session, "crawl b2, c a2") == "Give one crawl order to a line."
+  expect refusal(edit session, "spawn 3, pry limpets a, spawn 3")
+    == "Give one spawn order to a line."
   expect session.game.tide == 1 and session.respond("") == preview
   expect preview.starts_with("Plan: stay at c2.\n") and preview.contains("(75 young)")
 }
@@ -64,15 +61,16 @@ test "two arms regrow by one order, and not by two" {
     _ = session.respond(line)
   }
 
-  expect session.refusal("regrow b, regrow c, go") == regrow_twice and session.game.tide == 4
+  expect refusal(edit session, "regrow b, regrow c, go") == regrow_twice and session.game.tide == 4
   expect session.respond("regrow b c, go").contains("6 to regrow arms b, c")
 }
 
 test "a comma between arms gets advice on spaces, and c with a place is still a crawl" {
   var session = Session.new(1)
   advice = "Arms are separated by spaces, not commas, as in:"
-  expect session.refusal(each("pry mussels a, b", "pry mussels a, c")) == "{advice} pry mussels a c"
-  expect session.refusal("regrow a, c, go") == "{advice} regrow a c"
+  expect refusal(edit session, each("pry mussels a, b", "pry mussels a, c"))
+    == "{advice} pry mussels a c"
+  expect refusal(edit session, "regrow a, c, go") == "{advice} regrow a c"
   expect session.respond("pry mussels a, c b2")
     .starts_with("Plan: crawl to b2, and pry with arm a to open 1 mussel for 4 food.\n")
 }
@@ -80,11 +78,11 @@ test "a comma between arms gets advice on spaces, and c with a place is still a 
 test "a gull has to be answered, with one of the arms that it holds" {
   var session = Session.new(gull_seed)
   expect session.respond("crawl c1, go").contains("a GULL has you by arms b, a!")
-  expect session.refusal("go") == "The gull won't wait. Shed an arm, or cling."
-  expect session.refusal("shed d") == "The gull has you by arms b, a."
+  expect refusal(edit session, "go") == "The gull won't wait. Shed an arm, or cling."
+  expect refusal(edit session, "shed d") == "The gull has you by arms b, a."
   expect session.respond("look").contains("a GULL has you")
   expect session.respond("shed b").starts_with("You let go of arm b.")
-  expect session.refusal("pry mussels b") == "Arm b is gone, so it can't pry."
+  expect refusal(edit session, "pry mussels b") == "Arm b is gone, so it can't pry."
 }
 
 test "the diary records a shed arm, and its last page accounts for the food" {
@@ -135,12 +133,7 @@ test "the help says what comes of two orders of one kind" {
 
 // Returns a starfish at c1 with 4 food and no arm b, under a gull from side c.
 fn lean_session() -> Session {
-  var session = Session.new(gull_seed)
-  for line in ["crawl c1, pry mussels ab, go", "shed b", "spawn 13, go"] {
-    _ = session.respond(line)
-  }
-
-  session
+  session_after(["crawl c1, pry mussels ab, go", "shed b", "spawn 13, go"], gull_seed)
 }
 
 test "a starfish that's sure to be torn off is shown the hunger and the gull on the floor" {

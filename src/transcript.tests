@@ -1,6 +1,7 @@
 // Plays whole lives a line at a time, and checks the printed words, where the claims stop.
 import random { Rng }
 import ./game { Ending, Game }
+import ./helpers { beds_drawn_in, number_before, unwrapped }
 import ./place { Place, places }
 import ./plan { Hunt, Plan }
 import ./players { Player }
@@ -125,14 +126,6 @@ fn Books.enter(edit self, reply: Str) {
   @young += number_before(news, " young find")
 }
 
-// Returns 0 if the phrase isn't there.
-fn number_before(text: Str, phrase: Str) -> Int {
-  unwrapped = text.words().list().join(" ")
-  (before, some(_)) = unwrapped.cut_text(phrase) else return 0
-  word = before.words().last() else ""
-  word.replace(",", "").to_int() else panic("no number before '{phrase}' in: {text}")
-}
-
 test "the screen and the last accounts add up to what was told tide by tide" (
   seed: u32,
   years: Year,
@@ -176,16 +169,6 @@ fn true_bed(game: Game, place: Place) -> Text {
   (if mussels >= 6 { "M" } else { "m" }).repeat(mussels).pad_end(8, '.')
 }
 
-pub fn beds_drawn_in(text: Str) -> List<Text> {
-  var beds = List<Text>()
-  for word in text.words() {
-    bed = word.trim_prefix("[").trim_suffix("*").trim_suffix("]")
-    if bed.size == 8 and bed.bytes.all(cell => "mM.?".has(cell)) { beds.push(bed) }
-  }
-
-  beds
-}
-
 test "the map and the diary show just the sensed beds, until the last page" (
   seed: u32,
   years: Year,
@@ -209,7 +192,7 @@ fn Turn.notes(self) -> List<Text> {
   shape = Side.all.map(side => "{side.name}{@game.body.arm(side).length}").join(" ")
   start = "Tide {"{@tide}".pad_start(2)}  {shape}  "
   var notes = List<Text>()
-  for line in @entries.replace("\n    ", " ").lines() {
+  for line in unwrapped(@entries).lines() {
     if not line.starts_with("Tide ") { continue }
     expect line.starts_with(start)
     notes.push(line.trim_prefix(start))

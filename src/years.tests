@@ -1,7 +1,7 @@
 // Lives of several years, read as a player would read them.
+import ./helpers { beds_drawn_in, refusal, session_after }
 import ./moves { first_year }
-import ./session { Refusal, Session }
-import ./transcript { beds_drawn_in }
+import ./session { Session }
 import ./weather { Year }
 
 // Returns the reply to the last line. Any gull that's left waiting gets the first arm it offers.
@@ -13,9 +13,7 @@ fn play(edit session: Session, lines: Str) -> Text {
 }
 
 fn after_first_year(years: Year = 2) -> Session {
-  var session = Session.new(1, years)
-  _ = play(edit session, first_year)
-  session
+  session_after(first_year.lines(), seed: 1, years)
 }
 
 // Returns the beds on side b, which is every fifth from the second.
@@ -66,11 +64,6 @@ test "the diary names each year and gives its young, even if it's cut short" {
   ]
 
   expect page.contains("YEAR 2 OF 3\n\nTide  1  ") and page.ends_with("Young settled: 4,812.\n")
-}
-
-fn refusal(edit session: Session, line: Str) -> Text? {
-  _ = session.respond(line) catch Refusal { message } { return message }
-  none
 }
 
 test "a settle line is refused as a whole" {
