@@ -1,6 +1,7 @@
 // What the tests share for talking to the game, and for reading what it prints.
 import server/scenarios
 import ./main
+import ./place { places }
 import ./session { Refusal, Session }
 import ./weather { Year }
 
@@ -47,4 +48,15 @@ pub fn beds_drawn_in(text: Str) -> List<Text> {
   }
 
   beds
+}
+
+// Returns the names of the places that the map marks as having a yearling.
+pub fn marked_places(screen: Str) -> List<Text> {
+  marked = places.filter(place => {
+    label = "{place.height.number} {place.height.name} "
+    row = screen.lines().first_where(line => line.starts_with(label)) else panic("no map")
+    row.get(24 + 13 * Int(place.side)) == '*'
+  })
+
+  marked.map(place => place.name())
 }

@@ -3,7 +3,7 @@ import server/scenarios {
   CommandResult, HostProcess, becomes_true, check_all_or_nothing, main_host, read_file_bytes,
   remove_file, run_command, set_disk_fault, start_command, wait, write_file,
 }
-import ./helpers { with_game }
+import ./helpers { marked_places, with_game }
 import ./moves { first_year, five_years }
 
 const into_gull = "crawl c1, pry mussels a b, go\n"
@@ -70,6 +70,21 @@ test "a finished life shows its last page again" with scenarios {
       expect again.exit_code == 0 and again.stdout.starts_with("SHORE DIARY\n")
       expect finished.stdout.ends_with(again.stdout)
     }
+  })
+}
+
+// An earlier build wrote this, after `to_second_moon` and `settle b1 b2`. It stands for the saves
+// that players have, so don't write it again.
+const earlier_save: [u8] = embed "../test/second_moon.save"
+
+test "a save from an earlier build is taken up where it was put down" with scenarios {
+  with_game(() => {
+    write_file("life", earlier_save)
+    screen = sitting("", "--seed 7 --years 5")
+    expect screen.starts_with("~~~ Tide 6 of 36, summer, year 2 of 5,")
+    expect screen.contains("Young 8,713\n") and screen.contains(" 6 yearlings waiting")
+    expect marked_places(screen) == ["b1", "b2"]
+    expect sitting("spawn 10, go\n").contains(" 270 young find room")
   })
 }
 

@@ -1,5 +1,5 @@
 import random
-import ./helpers { refusal, session_after }
+import ./helpers { refusal, say, session_after }
 import ./place { Height, Prey, food_in, places }
 
 // In this year, the first tide's gull catches a starfish at c1 by arms b and a.
@@ -40,6 +40,13 @@ test "a line with two orders of one kind is refused, and costs nothing" {
     == "Give one spawn order to a line."
   expect session.game.tide == 1 and session.respond("") == preview
   expect preview.starts_with("Plan: stay at c2.\n") and preview.contains("(75 young)")
+}
+
+test "a line is told of its first mistake" {
+  var session = Session.new(1)
+  expect refusal(edit session, "spawn 1, spawn 2, dance") == "Give one spawn order to a line."
+  expect refusal(edit session, "dance, spawn 1, spawn 2")
+    == "That isn't a command. Type help for the list."
 }
 
 test "an order is replaced on a later line, or after clear" {
@@ -96,6 +103,54 @@ test "the diary records a shed arm, and its last page accounts for the food" {
   expect diary.contains("Tide  2  a5 b1 c5 d5 e5  A bud shows where arm b was.\n")
   expect session.respond("quit")
     .contains("Of 27 food eaten, 6 went to living, 3 to regrowth and 2 to young.\nGulls took 5,")
+}
+
+test "the diary notes an arm that withers and is made whole, and quit gives the young" {
+  moves = ["crawl c3, spawn all, go", "go", "pry clams b c d, regrow a, go"]
+  var session = session_after(moves, seed: 1)
+  diary = session.respond("diary")
+  expect diary.contains("Tide  2  a4 b5 c5 d5 e5  Went hungry, and withered.\n")
+  expect diary.contains("Tide  3  a5 b5 c5 d5 e5  Arm a is whole again.\n")
+  expect session.respond("quit")
+    .ends_with("\nYou leave the starfish to its pool. Young settled: 180.\n")
+}
+
+test "a hunt for prey that's all been eaten is allowed, and finds none" {
+  var session = session_after(["crawl c3, pry clams a b c, go"], seed: 1)
+  expect say(edit session, "pry clams a b c").contains("to open 0 clams for 0 food")
+  reply = session.respond("go")
+  expect reply.contains("You feel about for clams, and find none.\n")
+    and reply.contains("Food 23/50")
+}
+
+test "a starfish that pries with every arm is torn off, and pays for its healing" {
+  var session = Session.new(1)
+  reply = session.respond("crawl c1, pry mussels a b c d e, go")
+  expect reply.contains("Food 9/50")
+  expect reply.lines()[..3] == [
+    "A wave of 6 breaks over c1, and tears off your grip of 0.",
+    "You tumble to c3 with nothing, and healing takes 3 more food.",
+    "Food: 6 to live.",
+  ]
+}
+
+test "clinging and losing ends the life on that tide, with its food still in its arms" {
+  var session = session_after(["crawl c1, pry mussels a b, go"], seed: 25)
+  page = session.respond("cling")
+  expect page.starts_with("You cling, but the gull is stronger.\n")
+  expect page.contains("The last page, at tide 1.\n")
+  expect page.lines().last_items(4) == [
+    "Of 27 food eaten, 3 went to living, 0 to regrowth and 0 to young.",
+    "Gulls took 0, 0 was wasted, and 24 is left in the arms.",
+    "",
+    "You have been eaten. Young settled: 0.",
+  ]
+}
+
+test "a first letter will do for look, diary and help" {
+  word = each("look", "diary", "help")
+  var session = session_after(["go"], seed: 2)
+  expect session.respond(word[..1]) == session.respond(word)
 }
 
 test "the help gives each prey's real pull and food" {

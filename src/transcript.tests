@@ -1,7 +1,7 @@
 // Plays whole lives a line at a time, and checks the printed words, where the claims stop.
 import random { Rng }
 import ./game { Ending, Game }
-import ./helpers { beds_drawn_in, number_before, unwrapped }
+import ./helpers { beds_drawn_in, marked_places, number_before, unwrapped }
 import ./place { Place, places }
 import ./plan { Hunt, Plan }
 import ./players { Player }
@@ -240,15 +240,6 @@ test "the diary notes a bed choking or clearing as soon as it's sensed, and no s
   }
 }
 
-// Returns the places that the map marks as having a yearling.
-fn marked_places(screen: Str) -> List<Place> {
-  places.filter(place => {
-    label = "{place.height.number} {place.height.name} "
-    row = screen.lines().first_where(line => line.starts_with(label)) else panic("no map")
-    row.get(24 + 13 * Int(place.side)) == '*'
-  })
-}
-
 test "each year's young and yearlings are what a player could count" (seed: u32, years: Year) {
   var young = 0, waiting = 0, placed = List<Text>()
   for turn in play_life(seed, years) {
@@ -277,7 +268,7 @@ test "each year's young and yearlings are what a player could count" (seed: u32,
     if game.phase is :planning {
       expect reply.contains(", year {game.year} of {years},") == (years > 1)
       expect number_before(reply.replace("yearlings", "yearling"), " yearling waiting") == waiting
-      expect marked_places(reply).map(place => place.name()).sorted() == placed.sorted()
+      expect marked_places(reply).sorted() == placed.sorted()
     }
   }
 }

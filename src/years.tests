@@ -1,6 +1,6 @@
 // Lives of several years, read as a player would read them.
 import ./helpers { beds_drawn_in, refusal, session_after }
-import ./moves { first_year }
+import ./moves { first_year, five_years }
 import ./session { Session }
 import ./weather { Year }
 
@@ -64,6 +64,19 @@ test "the diary names each year and gives its young, even if it's cut short" {
   ]
 
   expect page.contains("YEAR 2 OF 3\n\nTide  1  ") and page.ends_with("Young settled: 4,812.\n")
+}
+
+test "each of five years has its own young, and the life has them all" {
+  var session = Session.new(7, years: 5)
+  page = play(edit session, five_years)
+  expect page.ends_with("Young settled: 28,358.\n")
+  expect page.lines().filter(line => line.starts_with("Year ")) == [
+    "Year 1 left 8,713 young.",
+    "Year 2 left 6,310 young.",
+    "Year 3 left 5,091 young.",
+    "Year 4 left 5,507 young.",
+    "Year 5 left 2,737 young.",
+  ]
 }
 
 test "a settle line is refused as a whole" {
