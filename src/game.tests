@@ -1,8 +1,6 @@
 import ./body { Budget }
-import ./narration
 import ./plan { Hunt }
 import ./pool { Bed, Patch }
-import ./senses { sense }
 import ./weather { Swell }
 
 const c1 = Place { side: :c, height: :rim }
@@ -301,39 +299,23 @@ fn each_frail_body() -> Body {
   body
 }
 
-test "a gull's offer gives the true price of an arm, or else says that losing it kills" {
-  seizure = Seizure { arms: [:a], cling_odds: 50 }
-  var game = Game { ..before_wave(calm), body: each_frail_body(), phase: :seized(seizure) }
-  before = copy game.body
-  offer = narration.seizure_text(sense(game), seizure)
-
-  food = game.shed(:a)
-  length = before.size() - game.body.size()
-  limit = game.body.arm(:a).limit
-  future = if limit == 0 { "never regrow" } else { "regrow only to {limit}" }
-  expect offer.contains("DIE") == (game.phase is :over(_))
-  expect offer.contains("Escape, and lose length {length} and {food} food. It will {future}.")
-    == (game.phase is :planning)
+// These three are for narration.tests, which can't set a game's fields itself.
+pub fn each_frail_game_seized(seizure: Seizure) -> Game {
+  Game { ..before_wave(calm), body: each_frail_body(), phase: :seized(seizure) }
 }
 
-test "however frail the body, a preview warns of death exactly when resting kills" {
+// The starfish is on the floor, where only the frailest is torn off.
+pub fn each_frail_game() -> Game {
   var game = Game { ..before_wave(calm), body: each_frail_body(), hungry_tides: each(0..3) }
   game.place = Place { side: :a, height: :floor }
   game.weather.surge = each(0, 3)
-  preview = narration.preview(sense(game), Plan {})
-
-  (if_held, if_torn) = preview.cut_text("If you're torn off")
-  promised = if game.live(Plan {}).washed_to is none { if_held } else { if_torn else "" }
-  expect promised.contains("DIE") == (game.phase is :over(_))
+  game
 }
 
-test "a preview's young give away nothing of a blind side, though the tide counts it" {
-  b1 = Place { side: :b, height: :rim }
-  (bed, young) = each((0, 75), (5, 75), (6, 70), (8, 70))
+// Arm b is gone, and this many mussels are at b1.
+pub fn with_unsensed_bed(mussels: Bed) -> Game {
   var game = before_wave(calm)
   _ = game.body.shed(:b)
-  game.pool.patches[b1.index()].mussels = bed
-  plan = Plan { spawn: :up_to(5) }
-  expect narration.preview(sense(game), plan).contains("5 to spawn (60-75 young),")
-  expect game.live(plan).young == young
+  game.pool.patches[Place { side: :b, height: :rim }.index()].mussels = mussels
+  game
 }

@@ -1,5 +1,5 @@
 import ./body { Body }
-import ./game { Catch, Game }
+import ./game { Catch, Game, each_frail_game, each_frail_game_seized, with_unsensed_bed }
 import ./place { Place, place_count }
 import ./plan { Hunt }
 import ./pool { Patch }
@@ -98,7 +98,7 @@ test "a preview says which regrowth can't be paid for" {
 
 test "the words fit the numbers" {
   offer = seizure_text(view_of(none, 0), Seizure { arms: [:d], cling_odds: 80 })
-  expect offer.contains("80%") and not offer.contains("A 80%")
+  expect offer.ends_with("  cling    The gull gives up 80% of the time. If not, you're eaten.\n")
 
   digestion = Digestion { lived: 2, went_hungry: false, grown: [], spawned: 1, wasted: 0 }
   report = Report {
@@ -112,4 +112,37 @@ test "the words fit the numbers" {
   }
 
   expect report_text(report).contains("1 young finds room")
+  expect report_text(Report { ..report, young: 2 }).contains("2 young find room")
+}
+
+test "a gull's offer gives the true price of an arm, or else says that losing it kills" {
+  seizure = Seizure { arms: [:a], cling_odds: 50 }
+  var game = each_frail_game_seized(seizure)
+  before = copy game.body
+  offer = seizure_text(sense(game), seizure)
+
+  food = game.shed(:a)
+  length = before.size() - game.body.size()
+  limit = game.body.arm(:a).limit
+  future = if limit == 0 { "never regrow" } else { "regrow only to {limit}" }
+  expect offer.contains("DIE") == (game.phase is :over(_))
+  expect offer.contains("Escape, and lose length {length} and {food} food. It will {future}.")
+    == (game.phase is :planning)
+}
+
+test "however frail the body, a preview warns of death exactly when resting kills" {
+  var game = each_frail_game()
+  text = preview(sense(game), Plan {})
+
+  (if_held, if_torn) = text.cut_text("If you're torn off")
+  promised = if game.live(Plan {}).washed_to is none { if_held } else { if_torn else "" }
+  expect promised.contains("DIE") == (game.phase is :over(_))
+}
+
+test "a preview's young give away nothing of a blind side, though the tide counts it" {
+  (bed, young) = each((0, 75), (5, 75), (6, 70), (8, 70))
+  var game = with_unsensed_bed(bed)
+  plan = Plan { spawn: :up_to(5) }
+  expect preview(sense(game), plan).contains("5 to spawn (60-75 young),")
+  expect game.live(plan).young == young
 }

@@ -201,9 +201,13 @@ test "a starfish that's sure to be torn off is shown the hunger and the gull on 
 
 test "a preview doesn't rule out regrowth that a blind hunt may pay for" {
   var session = lean_session()
-  preview = session.respond("crawl b1, pry mussels a, regrow b")
+  preview = say(edit session, "crawl b1, pry mussels a, regrow b")
   expect session.respond("go").contains("3 to regrow arm b")
-  expect not preview.contains("There won't be enough")
+  expect preview.lines()[2..] == [
+    "  If you hold: you eat what you find. Gull risk: 45%.",
+    "  If you hold but find nothing: 3 to live, leaving 1. Not enough to regrow arm b.",
+    "Add or change an order, or say go.",
+  ]
 }
 
 test "shedding the last arm isn't offered as an escape" {
