@@ -8,8 +8,10 @@ const c3 = Place { side: :c, height: :floor }
 const pry_on_rim = Plan { destination: c1, hunt: Hunt { prey: :mussel, arms: [:a, :b, :c] } }
 const calm = 9  // The weakest swell that both summer and spring bring.
 
+type SummerSwell = Int where 8 <= it <= 15
+
 // Returns a new game with four mussels at c1, where a wave of this force is about to break.
-fn before_wave(force: Size) -> Game {
+fn before_wave(force: SummerSwell) -> Game {
   var game = Game.new(1)
   game.weather = Weather { swell: Swell { from: :c, force } }
   game.pool.patches[c1.index()] = Patch { mussels: 4, residents: 0 }
@@ -66,7 +68,7 @@ test "young settle after the meal, and before the beds grow" {
 }
 
 // The same, with a yearling at c1 and a bed there that's about to gain a mussel.
-fn with_yearling(force: Size, mussels: Bed) -> Game {
+fn with_yearling(force: SummerSwell, mussels: Bed) -> Game {
   var game = Game { ..before_wave(force), years: 2, year: 2, yearlings: Yearlings.new(1_000) }
   game.settle([c1])
   game.pool.patches[c1.index()] = Patch { mussels, residents: 0, spat: 3 }
@@ -300,7 +302,8 @@ fn each_frail_body() -> Body {
 }
 
 // These three are for narration.tests, which can't set a game's fields itself.
-pub fn each_frail_game_seized(seizure: Seizure) -> Game {
+pub fn each_frail_game_seized() -> Game {
+  seizure = Seizure { arms: [:a], cling_odds: 50 }
   Game { ..before_wave(calm), body: each_frail_body(), phase: :seized(seizure) }
 }
 

@@ -116,8 +116,8 @@ test "the words fit the numbers" {
 }
 
 test "a gull's offer gives the true price of an arm, or else says that losing it kills" {
-  seizure = Seizure { arms: [:a], cling_odds: 50 }
-  var game = each_frail_game_seized(seizure)
+  var game = each_frail_game_seized()
+  :seized(seizure) = game.phase else panic("no gull")
   before = copy game.body
   offer = seizure_text(sense(game), seizure)
 
