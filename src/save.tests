@@ -1,7 +1,7 @@
 import ./helpers { session_after }
 import ./moves { first_year }
+import ./random_life { Style, play_life }
 import ./session { Session }
-import ./transcript { play_life }
 import ./weather { Year }
 
 fn reopened(session: Session) -> Session { Session.resume(decode(encode(session.to_save()))) }
@@ -12,13 +12,14 @@ test "a life that's put down after every move goes as it does in one sitting" (
 ) {
   var session = reopened(Session.new(seed, years))
   var one_sitting = Session.new(seed, years)
-  for turn in play_life(seed, years) {
-    expect session.respond(turn.line) == turn.reply
-    _ = one_sitting.respond(turn.line)
+  for turn in play_life(each(Style.all), seed, years).turns {
+    reply = one_sitting.respond(turn.line)
+    expect session.respond(turn.line) == reply
+    expect turn.reply.starts_with(reply)  // There, a settle may also have shown a plan's preview.
     session = reopened(session)
 
     // Taking it up shows the end of the last reply again, and nothing more.
-    expect turn.reply.ends_with(session.reopening())
+    expect reply.ends_with(session.reopening())
     expect session.reopening() == one_sitting.respond("look")
   }
 

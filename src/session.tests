@@ -1,4 +1,3 @@
-import random
 import ./helpers { refusal, say, session_after }
 import ./place { Height, Prey, food_in, places }
 
@@ -228,55 +227,4 @@ test "the preview of a third hungry tide says that it kills" {
   for line in ["crawl c3, spawn all, go", "go", "go"] { _ = session.respond(line) }
   preview = session.respond("")
   expect session.respond("go").contains("You have starved") and preview.contains("DIE")
-}
-
-// Makes up a line that's well formed, though it's often against the rules.
-fn any_line(edit rng: random.Rng, game: Game) -> Text {
-  if game.phase is :seized(_) {
-    return if rng.below(20) == 0 { "cling" } else { "shed {Side.all[rng.below(5)].name}" }
-  }
-
-  var orders = List<Text>()
-  arms = rng.sample(Side.all, rng.between(1, 4)).map(side => side.name).join("")
-  if rng.below(3) > 0 { orders.push("crawl {places[rng.below(places.size)].name()}") }
-  if rng.below(9) > 0 { orders.push("pry {Prey.all[rng.below(4)].name} {arms}") }
-  if rng.below(2) == 0 { orders.push("regrow {Side.all[rng.below(5)].name}") }
-  if rng.below(9) == 0 { orders.push("spawn {rng.below(20)}") }
-  if rng.below(2) == 0 { orders.push("go") }
-  if rng.below(20) == 0 { "clear" } else { orders.join(", ") }
-}
-
-test "random play ends, fits the screen, and is shown what will happen" (seed: u32) {
-  var rng = random.new(seed), session = Session.new(seed)
-  for _ in 0..20_000 {
-    preview = session.respond("") catch _ { "" }
-    view = sense(session.game)
-    line = if rng.below(9) == 0 { "go" } else { any_line(edit rng, session.game) }
-    reply = session.respond(line) catch refusal { refusal.message }
-    for printed in reply.lines() { expect printed.size < 80 }
-
-    if line == "go" and preview.contains("you'll hold") {
-      expect reply.contains("holds.")
-      if preview.contains("If you hold") and not preview.contains("find nothing") {
-        expect preview.words().list().join(" ").contains("leaving {session.game.body.stored()}.")
-      }
-    }
-
-    if line == "go" and preview.contains("WILL be torn") { expect reply.contains("tears off") }
-    if line == "go" and reply.contains("GULL") {
-      (if_held, if_torn) = preview.cut_text("If you're torn off")
-      promised = if reply.contains("tears off") {
-        if_torn else panic("no warning")
-      } else {
-        if_held
-      }
-
-      expect not promised.contains(" 0%")
-    }
-
-    if session.is_over() { break }
-    expect session.game.tide - view.tide is 0 | 1
-  }
-
-  expect session.is_over()
 }

@@ -1,81 +1,15 @@
-// Plays whole lives a line at a time, and checks the printed words, where the claims stop.
-import random { Rng }
+// Reads whole random lives as a player would, and checks the printed words, where the claims stop.
 import ./game { Ending, Game }
 import ./helpers { beds_drawn_in, marked_places, number_before, unwrapped }
 import ./place { Place, places }
-import ./plan { Hunt, Plan }
-import ./players { Player }
-import ./senses { sense }
-import ./session { Session }
+import ./random_life { Style, Turn, play_life }
 import ./side { Side }
 import ./weather { Year }
 
-// One move: its reply, what it added to the diary, and how things really stood afterward.
-pub data Turn { year: Int, tide: Int, line: Text, reply: Text, entries: Text, game: Game }
-
-// Makes the same moves in a session and in a bare game, until the life ends.
-pub fn play_life(seed: Int, years: Year = 1) -> List<Turn> {
-  var rng = random.new(seed), session = Session.new(seed, years), game = Game.new(seed, years)
-  var turns = List<Turn>()
-  lapse_odds = rng.below(50) / (years * years)  // A long life takes more care.
-  while game.phase is not :over(_) {
-    (year, tide) = (game.year, game.tide)
-    written = session.respond("diary").trim_end().size
-    line = make_move(edit game, edit rng, lapse_odds)
-    reply = session.respond(line)
-    turns.push(Turn { year, tide, line, reply, entries: session.respond("diary")[written..], game })
-  }
-
-  expect session.is_over()
-  turns
-}
-
-// Makes a careful move or a rash one, and returns the line that asks for it.
-fn make_move(edit game: Game, edit rng: Rng, lapse_odds: Int) -> Text {
-  lapses = rng.below(100) < lapse_odds
-  if game.phase is :seized(seizure) {
-    if lapses {
-      _ = game.cling()
-      return "cling"
-    }
-
-    side = seizure.arms[rng.below(seizure.arms.size)]
-    _ = game.shed(side)
-    return "shed {side.name}"
-  }
-
-  if game.yearlings.waiting > 0 and rng.below(9) == 0 {
-    free = places.filter(place => not game.yearlings.placed.has(place))
-    chosen = rng.sample(free, rng.between(1, game.yearlings.waiting))
-    game.settle(chosen)
-    return "settle {chosen.map(place => place.name()).join(" ")}"
-  }
-
-  plan = if lapses { rash_plan(game, edit rng) } else { Player {}.choose(sense(game)) }
-  _ = game.live(plan)
-  line_for(plan)
-}
-
-// Either spawns everything, or pries with every arm and leaves none on the rock.
-fn rash_plan(game: Game, edit rng: Rng) -> Plan {
-  arms = Side.all.filter(side => game.body.arm(side).length > 0)
-  greedy = Plan { hunt: Hunt { prey: :mussel, arms } }
-  if rng.below(2) == 0 and greedy.flaw(game.body, game.place) is none { return greedy }
-  Plan { spawn: :all }
-}
-
-pub fn line_for(plan: Plan) -> Text {
-  var line = ""
-  if plan.destination is some(place) { line.add("crawl {place.name()}, ") }
-  if plan.hunt is some(hunt) { line.add("pry {hunt.prey.plural} {letters(hunt.arms)}, ") }
-  if not plan.regrow.is_empty() { line.add("regrow {letters(plan.regrow)}, ") }
-  line + if plan.spawn is :up_to(food) { "spawn {food}, go" } else { "spawn all, go" }
-}
-
-fn letters(arms: [Side]) -> Text { arms.map(side => side.name).join("") }
-
 test "these lives meet all that can be reported" {
-  text = List.filled_by(30, seed => play_life(seed).map(turn => turn.reply).join("")).join("")
+  text = List
+    .filled_by(30, seed => play_life(:wary, seed).turns.map(turn => turn.reply).join(""))
+    .join("")
   for event in [
     "tears off",
     "WITHERS",
@@ -94,7 +28,9 @@ test "these lives meet all that can be reported" {
 }
 
 test "long lives meet yearlings, their leaving and a fifth year" {
-  text = List.filled_by(10, seed => play_life(seed, 5).map(turn => turn.entries).join("")).join("")
+  text = List
+    .filled_by(10, seed => play_life(:wary, seed, 5).turns.map(turn => turn.entries).join(""))
+    .join("")
   for event in ["Yearlings have settled", "yearlings left the pool", "Year 5 left"] {
     expect text.contains(event)
   }
@@ -131,7 +67,7 @@ test "the screen and the last accounts add up to what was told tide by tide" (
   years: Year,
 ) {
   var books = Books {}
-  for turn in play_life(seed, years) {
+  for turn in play_life(each(Style.all), seed, years).turns {
     books.enter(turn.reply)
     young = books.young.with_commas()
     match turn.game.phase {
@@ -173,7 +109,7 @@ test "the map and the diary show just the sensed beds, until the last page" (
   seed: u32,
   years: Year,
 ) {
-  for turn in play_life(seed, years) {
+  for turn in play_life(each(Style.all), seed, years).turns {
     Turn { game, entries, .. } = turn
     match game.phase {
       :planning => {
@@ -188,11 +124,11 @@ test "the map and the diary show just the sensed beds, until the last page" (
 }
 
 // Returns the sentences that the move added to the diary, and checks the start of each one's line.
-fn Turn.notes(self) -> List<Text> {
-  shape = Side.all.map(side => "{side.name}{@game.body.arm(side).length}").join(" ")
-  start = "Tide {"{@tide}".pad_start(2)}  {shape}  "
+fn notes_of(turn: Turn) -> List<Text> {
+  shape = Side.all.map(side => "{side.name}{turn.game.body.arm(side).length}").join(" ")
+  start = "Tide {"{turn.tide}".pad_start(2)}  {shape}  "
   var notes = List<Text>()
-  for line in unwrapped(@entries).lines() {
+  for line in unwrapped(turn.entries).lines() {
     if not line.starts_with("Tide ") { continue }
     expect line.starts_with(start)
     notes.push(line.trim_prefix(start))
@@ -205,9 +141,9 @@ test "the diary notes each event that was told, on the tide that it happened" (
   seed: u32,
   years: Year,
 ) {
-  for turn in play_life(seed, years) {
+  for turn in play_life(each(Style.all), seed, years).turns {
     (news, _) = turn.reply.cut_text("\n\n")
-    notes = turn.notes().join("\n")
+    notes = notes_of(turn).join("\n")
     wave = number_before(news, " breaks over")
     expect notes.contains("by a wave of {wave}.") == news.contains("tears off")
     expect notes.contains("Went hungry") == news.contains("WITHERS")
@@ -216,7 +152,7 @@ test "the diary notes each event that was told, on the tide that it happened" (
     expect number_before(notes, " young.") == number_before(news, " young find")
     expect notes.contains("under the moon") == (news.contains("Your spawn") and turn.tide % 6 == 0)
 
-    growths = turn.notes().count(note => note.starts_with("A bud") or note.starts_with("Arm "))
+    growths = notes_of(turn).count(note => note.starts_with("A bud") or note.starts_with("Arm "))
     expect 3 * growths == number_before(news, " to regrow")
   }
 }
@@ -226,9 +162,9 @@ test "the diary notes a bed choking or clearing as soon as it's sensed, and no s
   years: Year,
 ) {
   var was_choked = [false; 15]
-  for turn in play_life(seed, years) {
+  for turn in play_life(each(Style.all), seed, years).turns {
     Turn { game, .. } = turn
-    notes = turn.notes().filter(note => note.contains("choked") or note.contains("Room again"))
+    notes = notes_of(turn).filter(note => note.contains("choked") or note.contains("Room again"))
     for index, place in places {
       is_choked = game.whole_pool().at(place).mussels >= 6
       is_news =
@@ -242,12 +178,12 @@ test "the diary notes a bed choking or clearing as soon as it's sensed, and no s
 
 test "each year's young and yearlings are what a player could count" (seed: u32, years: Year) {
   var young = 0, waiting = 0, placed = List<Text>()
-  for turn in play_life(seed, years) {
+  for turn in play_life(each(Style.all), seed, years).turns {
     Turn { year, game, reply, entries, .. } = turn
     young += number_before(reply.cut_text("\n\n").0, " young find")
     if turn.line.strip_prefix("settle ") is some(names) {
       for name in names.words() {
-        expect turn.notes().join("").contains(name)
+        expect notes_of(turn).join("").contains(name)
         placed.push(name)
         waiting -= 1
       }
