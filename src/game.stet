@@ -7,7 +7,7 @@ import ./body {
 }
 import ./place { Place, Prey, food_in, places }
 import ./plan { Plan }
-import ./pool { Pool, has_settled, has_spread }
+import ./pool { Pool, has_lost_or_regained_resident, has_spread }
 import ./side { Side }
 import ./weather { Tide, Weather, Year, last_tide, season_of, tides_to_moon }
 import ./yearlings { Yearlings }
@@ -158,7 +158,7 @@ pub fn Game.live(edit self, plan: Plan) -> Report {
 
   // The other prey lose just what was eaten, before they come and go.
   claim every place: Place {
-    has_settled(
+    has_lost_or_regained_resident(
       residents_after_meal(old @pool, result.place, result.caught, place),
       @pool.at(place),
       place.height,

@@ -17,8 +17,17 @@ claim never uses Game.whole_pool except [sense, Session.last_page]
 claim never uses Game.whole_weather except [sense]
 
 // A save holds them too, so its bytes are made only for its file.
-claim never uses bytes.encode except [SaveFile.last_held, SaveFile.confirm, SaveFile.write]
-claim never uses bytes.encode_to except [SaveFile.last_held, SaveFile.confirm, SaveFile.write]
+claim never uses bytes.encode except [
+  SaveFile.was_last_seen_holding,
+  SaveFile.confirm,
+  SaveFile.write,
+]
+
+claim never uses bytes.encode_to except [
+  SaveFile.was_last_seen_holding,
+  SaveFile.confirm,
+  SaveFile.write,
+]
 
 // Nor can they be found out by trying a move, except in `respond`, whose own claims rule that out.
 claim never uses Game.live except [Session.respond]
@@ -77,7 +86,7 @@ fn play(opening: Str, take session: Session, take file: SaveFile?) {
     reply = session.respond(line) catch refusal { refusal.message }
     if edit file is some(kept) {
       life = session.to_save()
-      if not kept.last_held(life) { kept.write(life) }
+      if not kept.was_last_seen_holding(life) { kept.write(life) }
       if session.has_quit { kept.confirm(life) }  // The reply says that the life is saved.
     }
 

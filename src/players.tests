@@ -84,15 +84,15 @@ fn Player.worth(self, view: View, plan: Plan) -> Int {
     - if @minds_gulls { 30 * (view.gull_odds_at(place) else 8) } else { 0 }
 }
 
-const years = 40
+const game_count = 40
 
-fn Player.games(self) -> List<Game> { List.filled_by(years, seed => @play(seed)) }
-fn average_young(games: [Game]) -> Int { games.sum(game => game.young) / years }
+fn Player.games(self) -> List<Game> { List.filled_by(game_count, seed => @play(seed)) }
+fn average_young(games: [Game]) -> Int { games.sum(game => game.young) / game_count }
 
 test "a careful player usually survives, though seldom unscarred" {
   games = Player {}.games()
-  expect games.count(game => game.phase == :over(:survived)) >= years * 3 / 4
-  expect games.count(game => game.body.ledger.regrown > 0) >= years * 3 / 4
+  expect games.count(game => game.phase == :over(:survived)) >= game_count * 3 / 4
+  expect games.count(game => game.body.ledger.regrown > 0) >= game_count * 3 / 4
   expect 5_000 <= average_young(games) <= 8_000
 }
 

@@ -114,7 +114,7 @@ pub fn Pool.grow(edit self, tide: Size, hunted: [Place]) {
   }
 
   claim every place: Place {
-    has_settled((old self).at(place).residents, @at(place), place.height, tide)
+    has_lost_or_regained_resident((old self).at(place).residents, @at(place), place.height, tide)
   }
 
   before = copy self
@@ -126,7 +126,7 @@ pub fn Pool.grow(edit self, tide: Size, hunted: [Place]) {
       patch.spread(place.height, before.is_beside_choked_bed(place))
     }
 
-    patch.settle_residents(place.height, tide)
+    patch.lose_or_regain_resident(place.height, tide)
   }
 }
 
@@ -142,7 +142,12 @@ pub spec fn has_spread(before: Patch, after: Patch, height: Height, is_crowded: 
 
 // A choked place has lost one of the residents that it had. Any other has gained one if that was
 // due and there was room.
-pub spec fn has_settled(had: Int, after: Patch, height: Height, tide: Int) -> Bool {
+pub spec fn has_lost_or_regained_resident(
+  had: Int,
+  after: Patch,
+  height: Height,
+  tide: Int,
+) -> Bool {
   home = habitat(height)
   after.residents
     == if after.mussels >= 6 {
@@ -168,7 +173,7 @@ fn Patch.spread(edit self, height: Height, is_beside_choked_bed: Bool) {
   }
 }
 
-fn Patch.settle_residents(edit self, height: Height, tide: Size) {
+fn Patch.lose_or_regain_resident(edit self, height: Height, tide: Size) {
   home = habitat(height)
   if @is_choked() {
     if @residents > 0 { @residents -= 1 }

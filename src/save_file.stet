@@ -23,7 +23,7 @@ fn has_mark(path: Path) -> Bool {
 pub fn SaveFile.read(self) -> Save? { save.decode(try @last.bytes) }
 
 // This doesn't look at the file, which may have changed since. `confirm` does.
-pub fn SaveFile.last_held(self, life: Save) -> Bool { @last.bytes == save.encode(life) }
+pub fn SaveFile.was_last_seen_holding(self, life: Save) -> Bool { @last.bytes == save.encode(life) }
 
 pub type NotSaved = changed | unreadable(io.Error)
 
