@@ -1,9 +1,8 @@
 // Reads one line of the player's.
+import ./order { Order, has_every_order, has_no_clash, revise }
 import ./place { Place, Prey, places }
 import ./plan { Hunt, Plan, Spawning }
 import ./side { Side }
-
-pub type Order = crawl(Place) | pry(Hunt) | regrow(List<Side>) | spawn(Spawning) | clear
 
 pub type Command =
   | plan(orders: List<Order>, then_go: Bool)
@@ -84,30 +83,6 @@ table clash(earlier: Order, later: Order) -> Mistake? {
   _          | _          => none
 }
 
-spec fn has_no_clash(orders: [Order]) -> Bool {
-  every j in 0..orders.size {
-    every i in 0..j { clash(orders[i], orders[j]) is none or is_cleared(orders, i) }
-  }
-}
-
-spec fn has_every_order(plan: Plan, orders: [Order]) -> Bool {
-  every i in 0..orders.size { has_order(plan, orders[i]) or is_cleared(orders, i) }
-}
-
-spec fn has_order(plan: Plan, order: Order) -> Bool {
-  match order {
-    :crawl(place) => plan.destination == place
-    :pry(hunt) => plan.hunt == hunt
-    :regrow(arms) => plan.regrow == arms
-    :spawn(spawning) => plan.spawn == spawning
-    :clear => true
-  }
-}
-
-spec fn is_cleared(orders: [Order], at: Int) -> Bool {
-  any later in 0..orders.size { later > at and orders[later] is :clear }
-}
-
 // Reads the commands that need a line to themselves.
 fn parse_alone(words: [Str]) -> Command? {
   match words {
@@ -168,21 +143,4 @@ fn parse_arms(words: [Str]) -> List<Side>? {
 fn parse_spawning(words: [Str]) -> Spawning? {
   [amount] = words else return none
   if amount == "all" { :all } else { :up_to(try Size.of(try amount.to_int())) }
-}
-
-// Returns the plan with each order in place of the last one of its kind.
-pub fn revise(take plan: Plan, orders: [Order]) -> Plan {
-  claim if has_no_clash(orders) { has_every_order(result, orders) }
-
-  for order in orders {
-    match order {
-      :crawl(place) => plan.destination = place
-      :pry(hunt) => plan.hunt = hunt
-      :regrow(arms) => plan.regrow = arms
-      :spawn(spawning) => plan.spawn = spawning
-      :clear => plan = Plan {}
-    }
-  }
-
-  plan
 }

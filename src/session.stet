@@ -1,9 +1,10 @@
 // A conversation with the player: each line of theirs gets a reply, with no ports used.
-import ./command { Command, Order }
+import ./command { Command }
 import ./diary { Diary }
 import ./drawing
 import ./game { Ending, Game }
 import ./narration
+import ./order { Order, revise }
 import ./place { Place }
 import ./plan { Plan }
 import ./save { Save }
@@ -86,10 +87,10 @@ pub fn Session.respond(edit self, line: Str) -> Text {
   claim if command.parse(line) returns asked { succeeds == is_allowed(old self, asked) }
   claim if succeeds and command.parse(line) returns asked {
     match asked {
-      :plan(orders, true) => Game.live(plan: command.revise(old @plan, orders)) returned _
+      :plan(orders, true) => Game.live(plan: revise(old @plan, orders)) returned _
         and @plan == Plan {}
       :plan(orders, false) =>
-        identical(self, Session { ..old self, plan: command.revise(old @plan, orders) })
+        identical(self, Session { ..old self, plan: revise(old @plan, orders) })
       :shed(side) => Game.shed(side: side) returned _
       :cling => Game.cling returned _
       :settle(chosen) => Game.settle(chosen: chosen) returned _ and @plan == old @plan
@@ -146,8 +147,8 @@ pub fn Session.respond(edit self, line: Str) -> Text {
 spec fn is_allowed(session: Session, asked: Command) -> Bool {
   game = session.game
   match asked {
-    :plan(orders, _) => game.phase is :planning
-      and command.revise(session.plan, orders).is_possible(game.body, game.place)
+    :plan(orders, _) =>
+      game.phase is :planning and revise(session.plan, orders).is_possible(game.body, game.place)
     :shed(side) => game.phase is :seized(seizure) and seizure.arms.has(side)
     :cling => game.phase is :seized(_)
     :settle(chosen) => game.phase is :planning and game.yearlings.can_settle(chosen)
@@ -157,7 +158,7 @@ spec fn is_allowed(session: Session, asked: Command) -> Bool {
 
 fn Session.follow(edit self, orders: [Order], then_go: Bool) -> Text {
   if @game.phase is not :planning { fail gull_first() }
-  revised = command.revise(@plan, orders)
+  revised = revise(@plan, orders)
   if revised.flaw(@game.body, @game.place) is some(flaw) {
     fail Refusal { message: narration.flaw_text(flaw) }
   }
