@@ -5,7 +5,7 @@ import bytes
 import cli
 import io
 import ./game { Game }
-import ./save { Problem }
+import ./save { Problem, Save }
 import ./save_file { NotSaved, SaveFile }
 import ./senses { sense }
 import ./session { Session }
@@ -70,7 +70,7 @@ fn start(options: Options) {
     play(session.reopening(), session, file)
   } else {
     seed = options.seed else Random.below(1_000_000)
-    session = Session.new(seed, options.years else 1, is_saved: file is not none)
+    session = Session.new(seed, options.years else 1, has_save_file: file is not none)
     play(session.opening(), session, file)
   }
 }
@@ -81,19 +81,24 @@ fn play(opening: Str, take session: Session, take file: SaveFile?) {
   show(opening)
 
   var input = io.stdin()
-  while not session.is_over() {
+  while session.awaits_line() {
     line = if input.read_line() is some(typed) { typed.utf8_lossy() } else { "quit" }
     reply = session.respond(line) catch refusal { refusal.message }
     if edit file is some(kept) {
       life = session.to_save()
       if not kept.was_last_seen_holding(life) { kept.write(life) }
-      if session.has_quit { kept.confirm(life) }  // The reply says that the life is saved.
+      if session.has_quit { return put_down(life, kept) }
     }
 
     show(reply)
   }
 
   if session.closing_hint() is some(hint) { Console.print(hint) }
+}
+
+fn put_down(life: Save, file: SaveFile) {
+  file.confirm(life)
+  show("The life is saved.")
 }
 
 fn show(text: Str) { Console.print("{text.trim_end()}\n") }

@@ -53,11 +53,11 @@ pub fn play_life(style: Style, seed: Int, years: Year = 1) -> Life {
   }
 
   while sitting.game.phase is not :over(_) {
-    expect not sitting.session.is_over() and sitting.life.replies.size < 20_000
+    expect sitting.session.awaits_line() and sitting.life.replies.size < 20_000
     sitting.say_next_line()
   }
 
-  expect sitting.session.is_over()
+  expect not sitting.session.awaits_line()
   sitting.life
 }
 

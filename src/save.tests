@@ -23,7 +23,7 @@ test "a life that's put down after every move goes as it does in one sitting" (
     expect session.reopening() == one_sitting.respond("look")
   }
 
-  expect session.is_over() and session.respond("diary") == one_sitting.respond("diary")
+  expect not session.awaits_line() and session.respond("diary") == one_sitting.respond("diary")
 }
 
 test "a plan isn't saved" {

@@ -35,26 +35,26 @@ pub type Session {
   diary: Diary,
   plan: Plan = Plan {},
   pub readonly has_quit: Bool = false,
-  is_saved: Bool,  // If so, quitting puts the life down and doesn't end it.
+  has_save_file: Bool,  // If so, quitting puts the life down and doesn't end it.
 }
 
 pub data Refusal { message: Text }
 
-pub fn Session.new(seed: Int, years: Year = 1, is_saved: Bool = false) -> Session {
+pub fn Session.new(seed: Int, years: Year = 1, has_save_file: Bool = false) -> Session {
   game = Game.new(seed, years)
-  Session { seed, game, diary: Diary.new(sense(game)), is_saved }
+  Session { seed, game, diary: Diary.new(sense(game)), has_save_file }
 }
 
 pub fn Session.to_save(self) -> Save { Save { seed: @seed, game: @game, diary: @diary } }
 
 pub fn Session.resume(take saved: Save) -> Session {
   Save { seed, game, diary } = take saved
-  Session { seed, game, diary, is_saved: true }
+  Session { seed, game, diary, has_save_file: true }
 }
 
 // A life that's taken up is the one that was put down, apart from its plan.
 pub proof fn resumes_as_it_was(session: Session) {
-  require session.is_saved
+  require session.has_save_file
 
   claim identical(Session.resume(session.to_save()), Session {
     ..session,
@@ -63,17 +63,21 @@ pub proof fn resumes_as_it_was(session: Session) {
   })
 }
 
-pub fn Session.is_over(self) -> Bool { @has_quit or @game.phase is :over(_) }
-fn Session.has_ended(self) -> Bool { @game.phase is :over(_) or (@has_quit and not @is_saved) }
+pub fn Session.awaits_line(self) -> Bool { not @has_quit and @game.phase is not :over(_) }
+
+// Quitting always stops the conversation, but ends the life only if no file keeps it.
+fn Session.has_life_ended(self) -> Bool {
+  @game.phase is :over(_) or (@has_quit and not @has_save_file)
+}
 
 pub fn Session.opening(self) -> Text { "{introduction(@game.years)}\n\n{@situation()}" }
 pub fn Session.reopening(self) -> Text { drawing.wrap(@situation()) }
 
 // Returns none for a life that will go on, since its seed would let the player look ahead.
 pub fn Session.closing_hint(self) -> Text? {
-  claim (result is none) == (@game.phase is not :over(_) and (@is_saved or not @has_quit))
+  claim (result is none) == (@game.phase is not :over(_) and (@has_save_file or not @has_quit))
 
-  if not @has_ended() { return none }
+  if not @has_life_ended() { return none }
   if @game.years == 1 { return "To live this year again, start with --seed {@seed}" }
   "To live this life again, start with --seed {@seed} --years {@game.years}"
 }
@@ -96,7 +100,7 @@ pub fn Session.respond(edit self, line: Str) -> Text {
       :settle(chosen) => Game.settle(chosen: chosen) returned _ and @plan == old @plan
       :look | :diary | :help => identical(self, old self)
       :quit => identical(@game, old @game)
-        and if @is_saved { identical(self, Session { ..old self, has_quit: true }) }
+        and if @has_save_file { identical(self, Session { ..old self, has_quit: true }) }
     } and @has_quit == (old @has_quit or asked is :quit)
   }
 
@@ -106,7 +110,7 @@ pub fn Session.respond(edit self, line: Str) -> Text {
       or narration.preview(view: sense(@game), plan: @plan) returned _
   }
 
-  claim @is_saved == old @is_saved and @seed == old @seed
+  claim @has_save_file == old @has_save_file and @seed == old @seed
 
   // Nothing changes the game before the move does.
   claim before Game.live(start, _) { identical(start, old @game) }
@@ -131,14 +135,7 @@ pub fn Session.respond(edit self, line: Str) -> Text {
     :look => @situation()
     :diary => @diary.text
     :help => help.utf8_lossy()
-    :quit => {
-      @has_quit = true
-      if @is_saved {
-        "The life is saved."
-      } else {
-        @last_page("You leave the starfish to its pool.")
-      }
-    }
+    :quit => @quit()
   }
 
   drawing.wrap(reply)
@@ -215,6 +212,13 @@ fn Session.settle(edit self, chosen: [Place]) -> Text {
   if @plan == Plan {} { reply } else { "{reply}\n{@preview()}" }
 }
 
+// A life that's put down gets no reply here, since only main can find out whether it's saved.
+fn Session.quit(edit self) -> Text {
+  @has_quit = true
+  if @has_save_file { return "" }
+  @last_page("You leave the starfish to its pool.")
+}
+
 fn gull_first() -> Refusal {
   Refusal { message: "The gull won't wait. Shed an arm, or cling." }
 }
@@ -242,7 +246,7 @@ fn Session.carry_on(edit self, start: View) -> Text {
 }
 
 fn Session.last_page(edit self, farewell: Str) -> Text {
-  proved require @has_ended()  // This page shows the blind sides too.
+  proved require @has_life_ended()  // This page shows the blind sides too.
 
   var title = "The last page, at tide {@game.tide}"
   if @game.years > 1 {

@@ -22,7 +22,7 @@ fn side_b(beds: [Text]) -> List<Text> { beds.chunks(5).map(row => row[1]) }
 test "the first year leads to a second summer, with the same body and the same blind side" {
   var session = Session.new(1, years: 2)
   screen = play(edit session, first_year)
-  expect not session.is_over() and not screen.contains("last page")
+  expect session.awaits_line() and not screen.contains("last page")
   for text in [
     "Year 1 has left 4,806 young, and a new summer begins.",
     "~~~ Tide 1 of 36, summer, year 2 of 2, moon in 5 tides ~",
@@ -47,7 +47,7 @@ test "the first year leads to a second summer, with the same body and the same b
 test "a life of one year ends after the same moves, and names no year" {
   var session = Session.new(1)
   page = play(edit session, first_year)
-  expect session.is_over() and page.contains("The last page, at tide 36.")
+  expect not session.awaits_line() and page.contains("The last page, at tide 36.")
   expect page.ends_with("you're still on the rock. Young settled: 4,806.\n")
   expect not page.lower_ascii().contains("year 1")
 }
