@@ -13,7 +13,7 @@ import ./weather { Year }
 
 // The pool and the weather reach the player only through the starfish's senses and what happens to
 // it, until the diary's last page shows the whole pool.
-claim never uses Game.whole_pool except [sense, Session.last_page]
+claim never uses Game.whole_pool except [sense, Session.write_last_page]
 claim never uses Game.whole_weather except [sense]
 
 // A save holds them too, so its bytes are made only for its file.

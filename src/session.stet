@@ -216,7 +216,8 @@ fn Session.settle(edit self, chosen: [Place]) -> Text {
 fn Session.quit(edit self) -> Text {
   @has_quit = true
   if @has_save_file { return "" }
-  @last_page("You leave the starfish to its pool.")
+  @write_endings(sense(@game))
+  @closed_diary("You leave the starfish to its pool.")
 }
 
 fn gull_first() -> Refusal {
@@ -225,37 +226,49 @@ fn gull_first() -> Refusal {
 
 fn no_gull() -> Refusal { Refusal { message: "No gull has hold of you." } }
 
-// Writes up the tide that was just played, unless a gull has still to be answered, and shows what
-// comes next. `start` is how things stood before the move.
+// Follows a tide or an answer to a gull. Here and below, `start` is how things stood before it.
 fn Session.carry_on(edit self, start: View) -> Text {
-  if @game.phase is :seized(_) { return @situation() }
+  if @game.phase is not :seized(_) {
+    @write_up_tide(start)
+    @write_endings(start)
+  }
+
+  @what_comes_next(start)
+}
+
+fn Session.write_up_tide(edit self, start: View) {
   view = sense(@game)
   @diary.note_pool(start.tide, view)
-  if view.year > start.year or @game.phase == :over(:survived) {
+  has_survived_year = @game.year > start.year or @game.phase == :over(:survived)
+  if has_survived_year {
     @diary.note_leaving(start.tide, view.body, start.yearlings.count())
   }
 
-  if @game.phase is :over(ending) { return @last_page(epitaph(ending)) }
-  @diary.sketch_if_season_ends(start.tide, view)
-  if view.year == start.year { return @situation() }
-
-  young = view.young - start.earlier_young
-  @diary.close_year(start.year, young)
-  @diary.open_year(view)
-  "Year {start.year} has left {young.with_commas()} young, and a new summer begins.\n\n{@situation()}"
+  // The last page has a sketch of its own.
+  if not @has_life_ended() { @diary.sketch_if_season_ends(start.tide, view) }
 }
 
-fn Session.last_page(edit self, farewell: Str) -> Text {
+// Closes the diary's year if it's over, however that came about. Then comes the last page, or else
+// the next year.
+fn Session.write_endings(edit self, start: View) {
+  if @game.year == start.year and not @has_life_ended() { return }
+  if @game.years > 1 { @diary.close_year(start.year, @young_of_year(start)) }
+  if @has_life_ended() { @write_last_page() } else { @diary.open_year(sense(@game)) }
+}
+
+fn Session.young_of_year(self, start: View) -> Int { @game.young - start.earlier_young }
+
+fn Session.write_last_page(edit self) {
   proved require @has_life_ended()  // This page shows the blind sides too.
 
-  var title = "The last page, at tide {@game.tide}"
-  if @game.years > 1 {
-    @diary.close_year(@game.year, @game.young - @game.earlier_young)
-    title.add(" of year {@game.year}")
-  }
+  year = if @game.years > 1 { " of year {@game.year}" } else { "" }
+  @diary.close("The last page, at tide {@game.tide}{year}.", @game.body, @game.whole_pool())
+}
 
-  @diary.close("{title}.", @game.body, @game.whole_pool())
-  @closed_diary(farewell)
+fn Session.what_comes_next(self, start: View) -> Text {
+  if @game.year == start.year { return @situation() }
+  young = @young_of_year(start).with_commas()
+  "Year {start.year} has left {young} young, and a new summer begins.\n\n{@situation()}"
 }
 
 fn Session.closed_diary(self, farewell: Str) -> Text {
