@@ -267,13 +267,14 @@ pub fn Game.live(edit self, plan: Plan) -> Report {
   if caught is not none { hunted.push(place) }
   @pool.grow(@tide, hunted)
   proof grip_is_length_left_on_rock(@body, plan)
-  @phase = if death(@body, @hungry_tides) is none and @weather.strike_at(@place) is some(gull) {
-    :seized(seize(@body, gull, prying))
+  if death(@body, @hungry_tides) is some(ending) {
+    @phase = :over(ending)
+  } else if @weather.strike_at(@place) is some(gull) {
+    @phase = :seized(seize(@body, gull, prying))
   } else {
-    phase_after(@tide, @years - @year, @body, @hungry_tides)
+    @end_tide()
   }
 
-  @start_tide_if_due()
   Report { place, wave, grip, washed_to, caught, digestion, young }
 }
 
@@ -366,8 +367,13 @@ pub fn Game.shed(edit self, side: Side) -> Int {
   claim leaves_the_rest_alone(old self, self)
 
   food = @body.shed(side)
-  @phase = phase_after(@tide, @years - @year, @body, @hungry_tides)
-  @start_tide_if_due()
+  if death(@body, @hungry_tides) is some(ending) {
+    @phase = :over(ending)
+  } else {
+    @phase = :planning  // A gull can't hold an arm that's gone.
+    @end_tide()
+  }
+
   food
 }
 
@@ -383,13 +389,7 @@ pub fn Game.cling(edit self) -> Bool {
 
   :seized(seizure) = @phase else panic("only a seized starfish clings")
   escapes = @weather.cling_roll < seizure.cling_odds
-  @phase = if escapes {
-    phase_after(@tide, @years - @year, @body, @hungry_tides)
-  } else {
-    :over(:eaten)
-  }
-
-  @start_tide_if_due()
+  if escapes { @end_tide() } else { @phase = :over(:eaten) }
   escapes
 }
 
@@ -425,34 +425,39 @@ pub fn death(body: Body, hungry_tides: Int) -> Ending? {
   if body.size() == 0 { :armless } else if hungry_tides >= fatal_hunger { :starved } else { none }
 }
 
-// Returns what follows this tide, once no gull has hold of the starfish.
-fn phase_after(tide: Tide, years_left: Int, body: Body, hungry_tides: Int) -> Phase {
-  if death(body, hungry_tides) is some(ending) { return :over(ending) }
-  if tide == last_tide and years_left == 0 { :over(:survived) } else { :planning }
-}
-
-fn Game.start_tide_if_due(edit self) {
-  require @phase is not :planning or @tide < last_tide or @year < @years
+// Moves on from a tide that the starfish has lived through, once no gull has hold of it.
+fn Game.end_tide(edit self) {
+  proved require @phase is not :over(_)
 
   // Not even a new year gives anything back, to the body or to the pool.
-  claim @body == old @body and @phase == old @phase and leaves_the_rest_alone(old self, self)
-  claim if @phase is :planning {
-    is_next_tide(old self, self) and has_next_weather(old self, self)
-  } else {
-    identical(self, old self)
-  }
+  claim @body == old @body and leaves_the_rest_alone(old self, self)
+  claim has_ended_tide(old self, self)
 
-  if @phase is not :planning { return }
-  if @tide == last_tide {
-    @year += 1
-    @tide = 1
-    @yearlings = Yearlings.new(@young - @earlier_young)
-    @earlier_young = @young
+  if @tide < last_tide {
+    @start_tide(@tide + 1)
+  } else if @year < @years {
+    @start_year()
   } else {
-    @tide += 1
+    @phase = :over(:survived)
   }
+}
 
-  (weather, rng) = next_weather(@rng, @tide)
+// The old yearlings leave, and the young of the year just ended give the new ones.
+fn Game.start_year(edit self) {
+  proved require @phase is not :over(_) and @year < @years
+
+  @year += 1
+  @yearlings = Yearlings.new(@young - @earlier_young)
+  @earlier_young = @young
+  @start_tide(1)
+}
+
+fn Game.start_tide(edit self, tide: Tide) {
+  proved require @phase is not :over(_)
+
+  (weather, rng) = next_weather(@rng, tide)
+  @phase = :planning
+  @tide = tide
   @weather = weather
   @rng = rng
 }

@@ -244,7 +244,7 @@ fn weather_of_life(seed: Int, years: Year) -> List<Weather> {
   var game = Game.new(seed, years)
   var tides: List<Weather> = [game.weather]
   for _ in 1..36 * years {
-    game.start_tide_if_due()
+    game.end_tide()
     tides.push(game.weather)
   }
 
