@@ -6,7 +6,7 @@ import ./body {
   records_shedding, records_tide,
 }
 import ./place { Place, Prey, food_in, places }
-import ./plan { Plan }
+import ./plan { Hunt, Plan }
 import ./pool { Pool, has_lost_or_regained_resident, has_spread }
 import ./side { Side }
 import ./weather { Tide, Weather, Year, last_tide, season_of, tides_to_moon }
@@ -241,16 +241,11 @@ pub fn Game.live(edit self, plan: Plan) -> Report {
   grip = @body.grip(prying)
   proof grip_is_length_left_on_rock(@body, plan)
   holds = wave <= grip
-  caught = if holds and plan.hunt is some(hunt) {
-    hunt_at(edit @pool, place, hunt.prey, @body.pull(prying))
-  } else {
-    none
-  }
+  washed_to: Place? = if holds { none } else { place.landing() }
 
+  caught = if holds and plan.hunt is some(hunt) { @hunt_at(place, hunt) } else { none }
   @pool.graze(@yearlings.placed)
-  meal = caught?.food else 0
-  budget = plan.budget(@place, @body.stored() + meal, holds)
-  digestion = @body.digest(meal, prying, budget)
+  digestion = @divide_food(plan, caught?.food else 0, holds)
 
   prove @pool.open_places() == places_open_after_meals(old self, place, caught) by {
     prove every other: Place {
@@ -259,23 +254,49 @@ pub fn Game.live(edit self, plan: Plan) -> Report {
   }
 
   young = young_from(digestion.spawned, @pool.open_places(), @tide)
-  washed_to: Place? = if holds { none } else { place.landing() }
   @young += young
-  @hungry_tides = if digestion.went_hungry { @hungry_tides + 1 } else { 0 }
+  @grow_pool(hunted: if caught is none { none } else { place })
+
   @place = washed_to else place
-  var hunted = copy @yearlings.placed
-  if caught is not none { hunted.push(place) }
-  @pool.grow(@tide, hunted)
   proof grip_is_length_left_on_rock(@body, plan)
-  if death(@body, @hungry_tides) is some(ending) {
-    @phase = :over(ending)
-  } else if @weather.strike_at(@place) is some(gull) {
+  if @phase is not :over(_) { @meet_gull(prying) }
+  Report { place, wave, grip, washed_to, caught, digestion, young }
+}
+
+fn Game.hunt_at(edit self, place: Place, hunt: Hunt) -> Catch {
+  count = @pool.hunt(place, hunt.prey, @body.pull(hunt.arms))
+  Catch { prey: hunt.prey, count, food: count * food_in(hunt.prey, place.height) }
+}
+
+// Spends the meal and the stores as planned, and ends the life if hunger kills. It charges for the
+// crawl from `@place`, so that has to be where the tide began.
+fn Game.divide_food(edit self, plan: Plan, meal: Size, holds: Bool) -> Digestion {
+  proved require @phase is :planning
+
+  budget = plan.budget(@place, @body.stored() + meal, holds)
+  digestion = @body.digest(meal, plan.prying(), budget)
+  @hungry_tides = if digestion.went_hungry { @hungry_tides + 1 } else { 0 }
+  if death(@body, @hungry_tides) is some(ending) { @phase = :over(ending) }
+  digestion
+}
+
+// A yearling hunts at its place on every tide, even if the bed is too thin for it to eat, so it
+// holds that bed back just as the starfish's own hunt does.
+fn Game.grow_pool(edit self, hunted: Place?) {
+  var held_back = copy @yearlings.placed
+  if hunted is some(place) { held_back.push(place) }
+  @pool.grow(@tide, held_back)
+}
+
+// Ends the tide, unless a gull strikes.
+fn Game.meet_gull(edit self, prying: [Side]) {
+  proved require @phase is :planning
+
+  if @weather.strike_at(@place) is some(gull) {
     @phase = :seized(seize(@body, gull, prying))
   } else {
     @end_tide()
   }
-
-  Report { place, wave, grip, washed_to, caught, digestion, young }
 }
 
 spec fn length_left_on_rock(body: Body, plan: Plan) -> Int {
@@ -318,11 +339,6 @@ spec fn is_crowded_after_meals(before: Game, hunted: Place, caught: Catch?, plac
   places.any(
     other => other.steps_to(place) == 1 and bed_after_meals(before, hunted, caught, other) >= 6
   )
-}
-
-fn hunt_at(edit pool: Pool, place: Place, prey: Prey, pull: Size) -> Catch {
-  count = pool.hunt(place, prey, pull)
-  Catch { prey, count, food: count * food_in(prey, place.height) }
 }
 
 // Larvae can settle only where mussels have left them room.

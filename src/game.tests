@@ -1,5 +1,4 @@
 import ./body { Budget }
-import ./plan { Hunt }
 import ./pool { Bed, Patch }
 import ./weather { Swell }
 
