@@ -108,133 +108,42 @@ pub fn Report.meal(self) -> Int { @caught?.food else 0 }
 pub fn Game.live(edit self, plan: Plan) -> Report {
   require @phase is :planning and plan.flaw(@body, @place) is none
 
-  // The wave is tested against just the arms that aren't prying.
+  // The starfish crawls, and the wave is tested against just the arms that aren't prying.
+  claim result.place == plan.place_from(old @place)
+    and @place == (result.washed_to else result.place)
   claim result.wave == old @weather.wave_at(plan.place_from(@place))
   claim result.grip == length_left_on_rock(old @body, plan)
   claim (result.washed_to is not none) == (result.wave > result.grip)
   claim if result.washed_to is some(landing) { landing == Place { ..result.place, height: :floor } }
-  claim result.place == plan.place_from(old @place)
-    and @place == (result.washed_to else result.place)
+
+  // If it holds on, it hunts.
   claim (result.caught is not none) == (plan.hunt is not none and result.washed_to is none)
+  claim has_caught_what_it_could(old self, plan, result)
 
-  // The ledger gains just what's reported, so the body gets only what was caught.
+  // It divides its food, and its arms change by just what that pays for.
+  claim has_paid_in_order(old self, self, plan, result)
   claim records_tide(old @body.ledger, @body.ledger, result.meal(), result.digestion)
+  claim has_filled_or_drawn(old @body, @body, plan)
+  claim has_grown_or_withered(old @body, @body, result.digestion)
+  claim is_gradual_and_keeps_scars(old @body, @body)
 
-  // The catch was really there, and within the prying arms' pull.
-  claim if result.caught is some(caught) {
-    caught.food == caught.count * food_in(caught.prey, result.place.height)
-      and caught.count * caught.prey.pull <= (old @body).size() - result.grip
-      and caught.count <= (old @pool).at(result.place).count(caught.prey)
-  }
-
-  // A hunt opens the prey that was asked for, until there's none left or the pull runs out.
-  claim if result.caught is some(caught) and plan.hunt is some(hunt) {
-    caught.prey == hunt.prey
-      and (caught.count == (old @pool).at(result.place).count(hunt.prey)
-        or (caught.count + 1) * hunt.prey.pull > (old @body).size() - result.grip)
-  }
-
-  // A starfish that holds on always gets some food from prey that it was allowed to pry.
-  claim if plan.hunt is some(hunt) and result.washed_to is none {
-    result.meal() > 0 or (old @pool).at(result.place).count(hunt.prey) == 0
-  }
-
-  // A bed loses just the mussels that were eaten, and spreads wherever there was no hunt and no
-  // yearling.
-  claim every place: Place {
-    if (place == result.place and result.caught is not none) or (old @yearlings).placed.has(place) {
-      @pool.at(place).mussels == bed_after_meals(old self, result.place, result.caught, place)
-        and @pool.at(place).spat == 0
-    } else {
-      is_crowded = is_crowded_after_meals(old self, result.place, result.caught, place)
-      has_spread((old @pool).at(place), @pool.at(place), place.height, is_crowded)
-    }
-  }
-
-  // A yearling's bed never grows, and is below 3 only if it was already or the starfish ate there.
-  claim every place in (old @yearlings).placed {
-    bed = (old @pool).at(place).mussels
-    @pool.at(place).mussels <= bed
-      and (@pool.at(place).mussels >= min(bed, 3) or (place == result.place and result.meal() > 0))
-  }
-
-  // The other prey lose just what was eaten, before they come and go.
-  claim every place: Place {
-    has_lost_or_regained_resident(
-      residents_after_meal(old @pool, result.place, result.caught, place),
-      @pool.at(place),
-      place.height,
-      old @tide,
-    )
-  }
-
-  // Food pays for living first, then for regrowth in the arms' order, and then for spawning.
-  spec food = (old @body).stored() + result.meal()
-  spec living = 2
-    + (old @place).steps_to(result.place)
-    + if result.washed_to is none { 0 } else { 3 }
-  claim result.digestion.lived == min(living, food)
-  claim result.digestion.went_hungry == (food < living)
-  claim every side: Side {
-    result.digestion.grown.has(side)
-      == is_due_to_grow(old @body.arms, plan.regrow, food - result.digestion.lived, side)
-  }
-
-  spec spare = food - result.digestion.lived - 3 * result.digestion.grown.size
-  claim result.digestion.spawned
-    == if plan.spawn is :up_to(most) { min(most, spare) } else { spare }
-
-  // Food is wasted only once every arm is full.
-  claim result.digestion.wasted == max(spare - result.digestion.spawned - @body.capacity(), 0)
-
-  // Spare food fills the prying arms first, and spending draws on the fullest.
-  claim if @body.stored() >= (old @body).stored() {
-    is_filled_in_order(old @body.arms, @body.arms, plan.prying())
-  } else {
-    is_drawn_from_fullest(old @body.arms, @body.arms)
-  }
-
-  // Unless it went hungry, the arms that are reported to have grown did, and no other changed.
-  claim result.digestion.went_hungry or every side: Side {
-    @body.arm(side).length
-      == (old @body).arm(side).length + if result.digestion.grown.has(side) { 1 } else { 0 }
-  }
-
-  // If it did, it lost one length and gained none.
-  claim if result.digestion.went_hungry {
-    @body.size() == (old @body).size() - 1
-      and every side: Side { @body.arm(side).length <= (old @body).arm(side).length }
-  }
-
-  // Regrowth is gradual, and scars stay.
-  claim every side: Side {
-    @body.arm(side).length <= (old @body).arm(side).length + 1
-      and @body.arm(side).limit == (old @body).arm(side).limit
-  }
-
-  // Each food that's spawned settles one young in each open place, or three on every sixth tide.
-  claim result.young
-    == result.digestion.spawned * places_open_after_meals(old self, result.place, result.caught)
-      * if old @tide % 6 == 0 { 3 } else { 1 }
-
+  // Its young settle.
+  claim result.young == young_due(old self, result)
   claim @young == old @young + result.young and @years == old @years
 
-  // Only hungry tides in a row count. The tide ends, unless a gull strikes a living starfish.
-  claim @hungry_tides == if food < living { old @hungry_tides + 1 } else { 0 }
-  claim if can_live(@body, @hungry_tides) and (old @weather).strike_at(@place) is not none {
-    @phase is :seized(_)
-      and is_same_tide(old self, self)
-      and @weather == old @weather
-      and identical(@rng, old @rng)
-  } else {
-    has_ended_tide(old self, self)
+  // The pool grows.
+  claim every place: Place { has_bed_held_or_spread(old self, self, result, place) }
+  claim every place in (old @yearlings).placed {
+    is_kept_by_yearling(old self, self, result, place)
   }
 
-  // The gull takes hold of the arms nearest its side, and only those on the rock help to cling.
-  claim if @phase is :seized(seizure) {
-    old @weather.gull is some(gull)
-      and are_nearest_arms(@body, gull, seizure.arms)
-      and seizure.cling_odds == 30 + 2 * length_left_on_rock(@body, plan)
+  claim every place: Place { have_residents_come_and_gone(old self, self, result, place) }
+
+  // The tide ends, unless a gull strikes a living starfish.
+  claim if can_live(@body, @hungry_tides) and (old @weather).strike_at(@place) is not none {
+    is_held_by_gull(old self, self, plan)
+  } else {
+    has_ended_tide(old self, self)
   }
 
   place = plan.place_from(@place)
