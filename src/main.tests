@@ -1,6 +1,6 @@
 // These tests run the real main on a simulated machine.
 import server/scenarios { run_command }
-import ./helpers { with_game }
+import ./helpers { between, with_game }
 
 test "a starfish that never hunts starves, and later lines are left unread" with scenarios {
   with_game(() => {
@@ -51,5 +51,16 @@ test "a life lasts from one year to five, and the closing hint names more than o
     expect one_year.stdout.ends_with("To live this year again, start with --seed 1\n")
     expect run_command("--seed 1 --years 1", input: "go\n") == one_year
     expect run_command("--seed 1 --years 5").stdout.ends_with("start with --seed 1 --years 5\n")
+  })
+}
+
+const readme: [u8] = embed "../README.md"
+
+test "the example in README.md runs as shown" with scenarios {
+  with_game(() => {
+    example = between(readme.utf8_lossy(), "```text\n", "```") else panic("no example")
+    typed = example.lines().filter_map(line => line.strip_prefix("> ")).join("\n")
+    shown = example.lines().filter(line => not line.starts_with("> ")).join("\n")
+    expect run_command("--seed 1", input: typed).stdout.contains(shown)
   })
 }
