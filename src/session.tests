@@ -1,5 +1,5 @@
 import ./helpers { refusal, say, session_after }
-import ./place { Height, Prey, food_in, places }
+import ./place { Height, Prey, food_in }
 
 // In this year, the first tide's gull catches a starfish at c1 by arms b and a.
 const gull_seed = 1
