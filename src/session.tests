@@ -228,3 +228,9 @@ test "the preview of a third hungry tide says that it kills" {
   preview = session.respond("")
   expect session.respond("go").contains("You have starved") and preview.contains("DIE")
 }
+
+test "quitting with a save file stops the conversation, but doesn't end the life" {
+  var session = Session.new(1, has_save_file: true)
+  expect session.respond("quit") == "" and not session.awaits_line()
+  expect session.closing_hint() is none and not session.diary.text.contains("The last page")
+}
